@@ -1,0 +1,18 @@
+# Notes
+
+## Open questions about the spec
+- **The whole part and the minimum can conflict.** With weights 99,998, 1 and 1, the whole part of
+  the first share is 9,999, and the other two need a bucket each. The spec lets the builder choose
+  who gives one up, so the minimum wins. Nobody goes below their whole part unless there is no
+  other way.
+- **Should a tie favor the version that already has the bucket?** That would sometimes save a move.
+  But the same weights have to give the same result, so the counts depend on the weights alone.
+
+## Rules that must always hold
+1. Each of the 10,000 buckets has exactly one owner.
+2. A version with a positive weight gets at least one bucket, and any other version gets none.
+3. Counts follow the largest remainder method, and depart from it only to cover that minimum.
+4. No more buckets move than the new counts require.
+5. The order in which the weights are listed makes no difference.
+6. The report names exactly the buckets that moved.
+7. A refused request or a crash never damages an assignment file.
