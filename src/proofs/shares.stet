@@ -1,0 +1,86 @@
+part of shares
+
+// True if everyone has a bucket, the shortfalls are up to date, and no bucket that its owner could
+// spare would be closer to a share somewhere else.
+spec fn is_fair(shares: [Share], weights: [Integer], total: Int, buckets: Int) -> Bool {
+  shares.size == weights.size
+    and every at, share in shares {
+      share.count >= 1
+        and share.shortfall.value() == weights[at].value() * buckets - share.count * total
+    }
+    and every taker in shares {
+      every giver in shares {
+        if giver.count > 1 { taker.shortfall.value() - giver.shortfall.value() <= total }
+      }
+    }
+}
+
+// True if every count is less than one bucket away from its share.
+spec fn is_rounded(shares: [Share], total: Int) -> Bool {
+  every share in shares { -total < share.shortfall.value() < total }
+}
+
+proof fn shortfalls_add_up(shares: [Share], weights: [Integer], total: Int, buckets: Int) {
+  require shares.size == weights.size
+  require every at, share in shares {
+    share.shortfall.value() == weights[at].value() * buckets - share.count * total
+  }
+
+  claim shares.sum(share => share.shortfall.value())
+    == total_of(weights) * buckets - shares.sum(share => share.count) * total
+
+  if shares.size > 0 {
+    shortfalls_add_up(shares[..shares.size - 1], weights[..shares.size - 1], total, buckets)
+  }
+}
+
+// While a bucket is left over, someone is below their share.
+proof fn someone_is_short(shares: [Share], weights: [Integer], total: Int, buckets: Int) {
+  require is_fair(shares, weights, total, buckets) and total == total_of(weights) and total > 0
+  require shares.sum(share => share.count) < buckets
+  claim any share in shares { share.shortfall.value() > 0 }
+
+  shortfalls_add_up(shares, weights, total, buckets)
+  prove shares.sum(share => share.shortfall.value()) > 0
+}
+
+// Turns facts about shortfalls into the spec's terms: whole parts, fractions and weights.
+proof fn what_fair_means(shares: [Share], weights: [Integer], total: Int, buckets: Int) {
+  require is_fair(shares, weights, total, buckets) and total > 0 and buckets > 0
+  require every weight in weights { weight.value() > 0 }
+  claim if is_rounded(shares, total) {
+    every at, weight in weights {
+      0 <= shares[at].count - whole_part(weight, total, buckets) <= 1
+    }
+  } by {
+    prove every at in 0..weights.size {
+      if -total < shares[at].shortfall.value() < total {
+        0 <= shares[at].count - whole_part(weights[at], total, buckets) <= 1
+      }
+    } by {
+      near_whole_part(weights[at], shares[at].count, total, buckets)
+    }
+  }
+
+  claim every i, lucky in weights {
+    every j, other in weights {
+      if shares[i].count > max(whole_part(lucky, total, buckets), 1)
+          and shares[j].count <= whole_part(other, total, buckets) {
+        fraction(lucky, total, buckets) >= fraction(other, total, buckets)
+      }
+    }
+  }
+
+  claim every i, heavy in weights {
+    every j, light in weights {
+      if heavy.value() > light.value() { shares[i].count >= shares[j].count }
+    }
+  }
+}
+
+proof fn near_whole_part(weight: Integer, count: Int, total: Int, buckets: Int) {
+  require weight.value() > 0 and total > 0 and buckets > 0
+  claim if -total < weight.value() * buckets - count * total < total {
+    0 <= count - whole_part(weight, total, buckets) <= 1
+  }
+}
