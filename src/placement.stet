@@ -1,6 +1,8 @@
 // Decides which buckets each version gets, once the counts are known. A list of owners has the name
 // of one version for each bucket.
 
+part proofs/placement
+
 // How many buckets each version is due.
 pub type Counts = Map<Text, Size>
 
@@ -8,6 +10,18 @@ pub spec fn due(counts: Counts, version: Text) -> Int { counts.get(version) else
 
 pub spec fn has_counts(owners: [Text], counts: Counts) -> Bool {
   every version: Text { owners.count_of(version) == due(counts, version) }
+}
+
+// The number of buckets that change owner.
+pub spec fn moves(before: [Text], after: [Text]) -> Int {
+  range_list(0, before.size).count(bucket => before.get(bucket) != after.get(bucket))
+}
+
+// True if no other way to give each version as many buckets as it has in `after` would move fewer.
+pub spec fn moves_fewest(before: [Text], after: [Text]) -> Bool {
+  every other: List<Text> {
+    if is_permutation(other, after) { moves(before, after) <= moves(before, other) }
+  }
 }
 
 // Gives each version one run of buckets, in the order of `counts`.
@@ -31,10 +45,21 @@ pub fn lay_out(counts: Counts) -> List<Text> {
 pub fn rearrange(previous: [Text], counts: Counts) -> List<Text> {
   proved require previous.size == counts.values().sum()
   claim result.size == previous.size and has_counts(result, counts)
+  claim moves_fewest(previous, result)
 
   var needed = copy counts
   var kept = List<Text?>()
-  for owner in previous {
+  for bucket, owner in previous {
+    invariant kept.size == bucket
+    invariant every name: Text {
+      kept.count_of(some(name)) + due(needed, name) == due(counts, name)
+    }
+
+    invariant needed.values().sum() == kept.count_of(none) + previous.size - bucket
+    invariant every at, slot in kept {
+      slot == some(previous[at]) or (slot is none and due(needed, previous[at]) == 0)
+    }
+
     if needed.get(owner) is some(count) and count > 0 {
       needed[owner] = count - 1
       kept.push(owner)
@@ -43,12 +68,37 @@ pub fn rearrange(previous: [Text], counts: Counts) -> List<Text> {
     }
   }
 
-  fill_gaps(kept, lay_out(needed))
+  arrivals = lay_out(needed)
+  owners = fill_gaps(kept, arrivals)
+  prove every name in arrivals { due(needed, name) > 0 }
+  proof one_way_moves_are_fewest(previous, owners, name => due(needed, name) > 0)
+  owners
 }
 
 fn fill_gaps(kept: [Text?], arrivals: [Text]) -> List<Text> {
+  proved require arrivals.size == kept.count_of(none)
+  claim result.size == kept.size
+  claim every name: Text {
+    result.count_of(name) == kept.count_of(some(name)) + arrivals.count_of(name)
+  }
+
+  claim every at, owner in result {
+    if kept[at] is none { arrivals.has(owner) } else { kept[at] == some(owner) }
+  }
+
   var owners = List<Text>(), used = 0
-  for slot in kept {
+  for bucket, slot in kept {
+    invariant owners.size == bucket
+      and used == kept[..bucket].count_of(none)
+      and used <= arrivals.size
+    invariant every name: Text {
+      owners.count_of(name) == kept[..bucket].count_of(some(name)) + arrivals[..used].count_of(name)
+    }
+
+    invariant every at, owner in owners {
+      if kept[at] is none { arrivals.has(owner) } else { kept[at] == some(owner) }
+    }
+
     if slot is some(owner) {
       owners.push(owner)
     } else {
