@@ -25,30 +25,112 @@ pub Refusal is Shown {
   }
 }
 
+spec fn names_differ(weights: [Weight]) -> Bool { weights.all_distinct(weight => weight.version) }
+
+spec fn is_possible(weights: [Weight]) -> Bool {
+  names_differ(weights) and 1 <= weights.count(weight => weight.amount.value() > 0) <= 10_000
+}
+
 pub fn allocate(weights: [Weight], previous: Assignment?) -> Assignment {
-  // Everything after this sees the versions in order of name, however they were listed.
-  counts = count_buckets(weights.sorted_by(weight => weight.version))
-  if previous is some(owners) {
-    placement.rearrange(owners, counts)
+  claim succeeds == is_possible(weights)
+
+  // The owners are exactly the versions that have a positive weight.
+  claim if succeeds {
+    every weight in weights { result.has(weight.version) == (weight.amount.value() > 0) }
+  }
+
+  claim if succeeds {
+    every owner in result { weights.any(weight => weight.version == owner) }
+  }
+
+  claim if succeeds {
+    result.size == 10_000 and placement.has_counts(result, count_buckets(live_versions(weights)))
+  }
+
+  claim if succeeds and previous is some(owners) { placement.moves_fewest(owners, result) }
+
+  live = live_versions(weights)
+  counts = count_buckets(live)
+  owners = if previous is some(before) {
+    placement.rearrange(before, counts)
   } else {
     placement.lay_out(counts)
   }
+
+  prove every name: Text { owners.has(name) == counts.has(name) }
+  owners
 }
 
-fn count_buckets(by_name: [Weight]) -> Counts {
-  for at in 1..by_name.size {
-    version = by_name[at].version
-    if version == by_name[at - 1].version { fail Refusal.listed_twice(version) }
+// The versions that get buckets. They're in order of name, so that nothing after this can tell how
+// they were listed.
+fn live_versions(weights: [Weight]) -> List<Weight> {
+  claim succeeds == is_possible(weights)
+  claim if succeeds {
+    result
+      == weights.sorted_by(weight => weight.version).filter(weight => weight.amount.value() > 0)
   }
 
+  claim if succeeds {
+    is_possible(result)
+      and every weight in result { weight.amount.value() > 0 and weights.has(weight) }
+  }
+
+  claim if succeeds {
+    every weight in weights { weight.amount.value() <= 0 or result.has(weight) }
+  }
+
+  var seen = Set<Text>()
+  for at, weight in weights {
+    invariant names_differ(weights[..at])
+    invariant every name: Text {
+      seen.has(name) == any earlier in weights[..at] { earlier.version == name }
+    }
+
+    if seen.has(weight.version) { fail Refusal.listed_twice(weight.version) }
+    seen.add(weight.version)
+  }
+
+  by_name = weights.sorted_by(weight => weight.version)
   live = by_name.filter(weight => weight.amount.sign() > 0)
+  prove live == by_name.filter(weight => weight.amount.value() > 0)
+  prove live.size == weights.count(weight => weight.amount.value() > 0)
+  proof permutation_distinct(by_name, weights, weight => weight.version)
+  prove names_differ(live)
   if live.is_empty() { fail Refusal.no_positive_weight }
   if live.size > bucket_count { fail Refusal.too_many_versions(live.size) }
+  live
+}
 
+fn count_buckets(live: [Weight]) -> Counts {
+  proved require names_differ(live) and 1 <= live.size <= bucket_count
+  proved require every weight in live { weight.amount.value() > 0 }
+  claim result.keys() == live.map(weight => weight.version)
+  claim result.values() == shares.apportion(live.map(weight => weight.amount), 10_000)
+  claim result.values().sum() == 10_000
+  claim every name: Text {
+    result.has(name) == any weight in live { weight.version == name }
+  }
+
+  claim every _, count in result { count >= 1 }
+
+  sizes = shares.apportion(live.map(weight => weight.amount), bucket_count)
   var counts = Counts()
-  for at, count in shares.apportion(live.map(weight => weight.amount), bucket_count) {
-    counts[live[at].version] = count
+  for at, weight in live {
+    invariant counts.keys() == live[..at].map(earlier => earlier.version)
+      and counts.values() == sizes[..at]
+
+    counts[weight.version] = sizes[at]
   }
 
   counts
+}
+
+// The same weights give the same assignment, in whatever order they're listed.
+pub proof fn order_makes_no_difference(a: [Weight], b: [Weight], previous: Assignment?) {
+  require is_permutation(a, b) and is_possible(a)
+  claim is_possible(b) and allocate(a, previous) == allocate(b, previous)
+
+  permutation_distinct(a, b, weight => weight.version)
+  prove a.sorted_by(weight => weight.version) == b.sorted_by(weight => weight.version)
+  prove live_versions(a) == live_versions(b)
 }
