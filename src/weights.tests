@@ -1,0 +1,38 @@
+fn amounts(line: Str) -> Text {
+  parse(line.words().map(word => "{word}"))
+    .map(weight => "{weight.version}:{weight.amount}")
+    .join(" ")
+}
+
+test "decimals become whole numbers in the same ratios" {
+  expect amounts("stable=95 canary=5 off=0") == "stable:95 canary:5 off:0"
+  expect amounts("a=99.9 b=0.025 c=7 d=.5 e=010.") == "a:99900 b:25 c:7000 d:500 e:10000"
+  expect amounts("") == ""
+}
+
+test "no weight is too small or too large" {
+  zeros = "0".repeat(6000)
+  expect amounts("a=1 b=0.{zeros}1") == "a:1{zeros}0 b:1"
+  expect amounts("a=1{zeros}") == "a:1{zeros}"
+}
+
+test "a name can have punctuation and any letters" {
+  expect amounts("api:v2.1.0-rc+7=1 café,2=3") == "api:v2.1.0-rc+7:1 café,2:3"
+}
+
+test "anything but plain digits is refused as a weight" {
+  number = each("", ".", "-1", "-0", "+1", "1e3", "5%", "1,5", "1.2.3", " 1", "NaN", "1,b=2", ".-1")
+  argument = "a={number}"
+  expect parse(["ok=1", argument]) fails BadWeight { problem: :bad_number, .. }
+}
+
+test "a name that is missing or can't be seen is refused" {
+  expect parse(["5"]) fails BadWeight { argument: "5", problem: :no_equals_sign }
+  name = each("", "a b", "a\n", "a\u{a0}", "\u{1b}[2J")
+  expect parse(["{name}=1"]) fails BadWeight { problem: :bad_name, .. }
+}
+
+test "generated decimals keep their exact value" (whole: u32, thousandths: u16) {
+  part_text = (Int(thousandths) % 1000).zero_pad(3)
+  expect amounts("a={whole}.{part_text} b=1") == "a:{Int(whole) * 1000 + thousandths % 1000} b:1000"
+}
