@@ -1,0 +1,128 @@
+// These tests run the real main on a simulated machine. Each command starts with an option, since
+// the simulator would take a leading VERSION=WEIGHT for an environment variable.
+import server/scenarios {
+  CommandResult, check_all_or_nothing, check_concurrent, read_file, run_command, start_command,
+}
+
+// The file that gives each version in turn a run of buckets.
+fn file_of(runs: [(Str, Size)]) -> Text {
+  var text = "bucket,version\n", bucket = 0
+  for (version, count) in runs {
+    for _ in 0..count {
+      text.add("{bucket},{version}\n")
+      bucket += 1
+    }
+  }
+
+  text
+}
+
+fn at_5_percent() -> Text { file_of([("canary", 500), ("stable", 9500)]) }
+
+fn at_25_percent() -> Text {
+  file_of([("canary", 500), ("stable", 7500), ("canary", 2000)])
+}
+
+fn with_tool(scene: fn()) {
+  live = at_5_percent()
+  files: [(Str, [u8])] = [("live", live), ("short", "bucket,version\n0,a\n"), ("empty", "")]
+  scenarios.run(main, autostart: false, files: files, scene)
+}
+
+test "a first assignment can go to a new file, an empty one or an identical one" with scenarios {
+  with_tool(() => {
+    for out in ["new", "empty", "live"] {
+      expect run_command("--out {out} stable=95 canary=5") == CommandResult {
+        stdout: "version  buckets\ncanary       500\nstable      9500\n"
+          + "\nThis is a first assignment, so nothing moved.\n",
+      }
+
+      expect read_file(out) == at_5_percent()
+    }
+  })
+}
+
+test "a change can go to another file, or be made in place" with scenarios {
+  with_tool(() => {
+    for out in ["next", "short", "live"] {
+      expect read_file("live") == at_5_percent()
+      expect run_command("-p live -o {out} canary=0.25 stable=.75") == CommandResult {
+        stdout: "version  before  after\ncanary      500   2500\nstable     9500   7500\n"
+          + "\n2000 of 10000 buckets moved.\n8000-9999 stable -> canary\n",
+      }
+
+      expect read_file(out) == at_25_percent()
+    }
+  })
+}
+
+fn expect_refusal(arguments: Str, exit_code: u8, message: Str) {
+  expect run_command(arguments) == CommandResult { exit_code, stderr: "buckets: {message}\n" }
+  expect read_file("live") == at_5_percent() and read_file("new") is none
+}
+
+test "a refusal is explained, and writes nothing" with scenarios {
+  with_tool(() => {
+    expect_refusal(
+      "-o new a=0",
+      1,
+      "no version has a positive weight, so the buckets would have no owner",
+    )
+    expect_refusal(
+      "-p live -o live a=1 a=2",
+      1,
+      `"a" is listed twice: give each version one weight`,
+    )
+    expect_refusal(
+      "-o new a=-1",
+      2,
+      `"a=-1": a weight has to be zero or more, in plain digits such as 5 or 0.25`,
+    )
+    expect_refusal("-p live a=1", 2, "--out is needed (see --help)")
+    expect_refusal("-p new -o new a=1", 2, `"new": no such file or folder`)
+    expect_refusal(
+      "-p short -o live a=1",
+      2,
+      "the previous assignment is damaged: bucket 1 has no owner",
+    )
+    expect_refusal(
+      "-o live a=1",
+      2,
+      "the --out file already exists: name it in --previous too, or remove it to start again",
+    )
+    expect_refusal(
+      "-o no/new a=1",
+      3,
+      `the assignment may not have been saved: "no/new": no such file or folder`,
+    )
+  })
+}
+
+test "a report that can't be printed isn't mistaken for a failed save" with scenarios {
+  with_tool(() => {
+    process = start_command("-p live -o live canary=25 stable=75")
+    process.close_output()
+    expect process.wait_for_exit(1m) == 4
+    expect read_file("live") == at_25_percent()
+  })
+}
+
+test "whatever fails, the file is the old one or the new one" with scenarios {
+  set_time_limit(120s)
+  with_tool(() => check_all_or_nothing(each("-p live -o live a=1 stable=3", "-o new a=1")))
+}
+
+table Concurrent | arguments: Str {
+  grow           | "-p live -o live canary=25 stable=75"
+  add_version    | "-p live -o live canary=5 next=5 stable=90"
+  preview        | "-p live -o new canary=50 stable=50"
+  first          | "-o new a=1"
+}
+
+test "two commands at once act as if one ran after the other" (
+  first: Concurrent,
+  second: Concurrent,
+) with scenarios {
+  set_time_limit(120s)
+  with_tool(() => check_concurrent(first.arguments, second.arguments))
+}
