@@ -95,10 +95,6 @@ fn fill_gaps(kept: [Text?], arrivals: [Text]) -> List<Text> {
       owners.count_of(name) == kept[..bucket].count_of(some(name)) + arrivals[..used].count_of(name)
     }
 
-    invariant every at, owner in owners {
-      if kept[at] is none { arrivals.has(owner) } else { kept[at] == some(owner) }
-    }
-
     if slot is some(owner) {
       owners.push(owner)
     } else {

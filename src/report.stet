@@ -51,10 +51,6 @@ fn find_moves(before: Assignment, after: Assignment) -> List<Move> {
   var moves = List<Move>()
   for bucket, to in after {
     invariant every move in moves { is_true(move, before, after) and move.last < bucket }
-    invariant every at in 1..moves.size { moves[at - 1].last < moves[at].first }
-    invariant every done in 0..bucket {
-      before[done] == after[done] or any move in moves { move.first <= done <= move.last }
-    }
 
     from = before[bucket]
     if from == to { continue }

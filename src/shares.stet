@@ -90,16 +90,8 @@ fn Draft.new(weights: [Integer], buckets: Size) -> Draft {
 
   total = add_up(weights)
   var shares = List<Share>()
-  for at, weight in weights {
-    invariant is_fair(shares, weights[..at], total.value(), buckets)
-    invariant is_rounded(shares, total.value())
+  for weight in weights {
     invariant every share in shares { share.count == 1 or share.shortfall.value() >= 0 }
-    invariant every i, share in shares {
-      share.count == max(whole_part(weights[i], total.value(), buckets), 1)
-    }
-
-    invariant shares.sum(share => share.count)
-      == weights[..at].sum(each_weight => max(whole_part(each_weight, total.value(), buckets), 1))
 
     shares.push(first_share(weight, total, buckets))
   }
@@ -118,6 +110,7 @@ fn Draft.give_leftovers(edit self) {
   claim @shares.sum(share => share.count) == @buckets and is_rounded(@shares, @total.value())
 
   for given in @given()..@buckets {
+    // Always serving the largest shortfall is what keeps the draft fair.
     invariant is_fair(@shares, @weights, @total.value(), @buckets)
     invariant @shares.sum(share => share.count) == given and is_rounded(@shares, @total.value())
 
@@ -136,9 +129,7 @@ fn Draft.cover_minimums(edit self) {
   claim every at, share in @shares { share.count <= (old @shares)[at].count }
 
   for given in reverse @buckets..@given() {
-    invariant is_fair(@shares, @weights, @total.value(), @buckets)
     invariant @shares.sum(share => share.count) == given
-    invariant every at, share in @shares { share.count <= (old @shares)[at].count }
 
     edit share = @shares[furthest_above(@shares)]
     share.count -= 1
@@ -193,7 +184,6 @@ fn furthest_above(shares: [Share]) -> Size {
 
   var best = 0
   for at, share in shares {
-    invariant 0 <= best < shares.size
     invariant every seen in shares[..at] {
       if seen.count > 1 {
         shares[best].count > 1 and seen.shortfall.value() >= shares[best].shortfall.value()

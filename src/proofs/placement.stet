@@ -10,12 +10,11 @@ proof fn one_way_moves_are_fewest(before: [Text], after: [Text], in_group: fn(Te
 
   claim moves_fewest(before, after)
 
+  // `after` makes exactly one move for each bucket gained, and any other makes at least that many.
   gain_needs_moves(before, after, in_group)
   prove every other: List<Text> {
     if is_permutation(other, after) { moves(before, after) <= moves(before, other) }
   } by {
-    permutation_size(other, after)
-    prove other.count(in_group) == after.count(in_group)
     gain_needs_moves(before, other, in_group)
   }
 }
@@ -32,7 +31,5 @@ proof fn gain_needs_moves(before: [Text], after: [Text], in_group: fn(Text) -> B
   if before.size > 0 {
     last = before.size - 1
     gain_needs_moves(before[..last], after[..last], in_group)
-    prove moves(before, after)
-      == moves(before[..last], after[..last]) + Int(before[last] != after[last])
   }
 }

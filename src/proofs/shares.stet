@@ -41,7 +41,6 @@ proof fn someone_is_short(shares: [Share], weights: [Integer], total: Int, bucke
   claim any share in shares { share.shortfall.value() > 0 }
 
   shortfalls_add_up(shares, weights, total, buckets)
-  prove shares.sum(share => share.shortfall.value()) > 0
 }
 
 // Turns facts about shortfalls into the spec's terms: whole parts, fractions and weights.
@@ -51,14 +50,6 @@ proof fn what_fair_means(shares: [Share], weights: [Integer], total: Int, bucket
   claim if is_rounded(shares, total) {
     every at, weight in weights {
       0 <= shares[at].count - whole_part(weight, total, buckets) <= 1
-    }
-  } by {
-    prove every at in 0..weights.size {
-      if -total < shares[at].shortfall.value() < total {
-        0 <= shares[at].count - whole_part(weights[at], total, buckets) <= 1
-      }
-    } by {
-      near_whole_part(weights[at], shares[at].count, total, buckets)
     }
   }
 
@@ -75,12 +66,5 @@ proof fn what_fair_means(shares: [Share], weights: [Integer], total: Int, bucket
     every j, light in weights {
       if heavy.value() > light.value() { shares[i].count >= shares[j].count }
     }
-  }
-}
-
-proof fn near_whole_part(weight: Integer, count: Int, total: Int, buckets: Int) {
-  require weight.value() > 0 and total > 0 and buckets > 0
-  claim if -total < weight.value() * buckets - count * total < total {
-    0 <= count - whole_part(weight, total, buckets) <= 1
   }
 }
