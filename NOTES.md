@@ -16,3 +16,17 @@
 5. The order in which the weights are listed makes no difference.
 6. The report names exactly the buckets that moved.
 7. A refused request or a crash never damages an assignment file.
+
+## Other rules
+- A version's name has no spaces, control characters or `=`, and names are compared byte for byte.
+  One that starts with a dash goes after `--`.
+- A weight has no sign, exponent or percent sign.
+- The previous file may have its rows in any order, CR LF and a byte-order mark. One that is missing
+  or damaged is refused, and is never treated as a fresh start.
+- Without `--previous`, `--out` has to be new, empty or the same as what would be written. With it,
+  `--out` is replaced whatever it holds.
+- `--out` is a regular file or a link to one, and can't be a pipe or a device.
+- The report is printed after the save, so a run that is killed between the two leaves no report.
+- The report leaves out a version that has no buckets either before or after.
+- No history is kept, so going back to earlier weights restores the counts, but may not restore the
+  same buckets.
