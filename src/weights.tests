@@ -36,3 +36,31 @@ test "generated decimals keep their exact value" (whole: u32, thousandths: u16) 
   part_text = (Int(thousandths) % 1000).zero_pad(3)
   expect amounts("a={whole}.{part_text} b=1") == "a:{Int(whole) * 1000 + thousandths % 1000} b:1000"
 }
+
+type Digit = Int where 0 <= it <= 9
+
+// The runs of zeros make weights that are far too large or too small for an Int or a float.
+type Drawn { whole: List<Digit>, zeros_before: u8, zeros_after: u8, decimals: List<Digit>? }
+
+fn text_of(digits: [Digit]) -> Text { digits.map(digit => "{digit}").join("") }
+
+fn Drawn.before_point(self) -> Text { "0" + text_of(@whole) + "0".repeat(@zeros_before) }
+
+fn Drawn.after_point(self) -> Text {
+  if @decimals is some(digits) { "0".repeat(@zeros_after) + text_of(digits) } else { "" }
+}
+
+// This moves the decimal point in the text, so it shares no arithmetic with `parse`.
+test "any number of weights, with any places, are scaled alike" (numbers: List<Drawn>) {
+  places = numbers.map(number => number.after_point().size).max() else 0
+  var arguments = List<Text>(), expected = List<Text>()
+  for at, number in numbers {
+    point = if number.decimals is none { "" } else { "." }
+    arguments.push("v{at}={number.before_point()}{point}{number.after_point()}")
+    shifted = number.before_point() + number.after_point().pad_end(places, '0')
+    start = min(shifted.skip(0, "0"), shifted.size - 1)
+    expected.push("v{at}:{shifted[start..]}")
+  }
+
+  expect amounts(arguments.join(" ")) == expected.join(" ")
+}
