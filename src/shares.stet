@@ -25,6 +25,24 @@ pub spec fn whole_parts_fit(weights: [Integer], buckets: Int) -> Bool {
   weights.sum(weight => max(whole_part(weight, total, buckets), 1)) <= buckets
 }
 
+// How far `count` is above a weight's proportional share, times the total weight.
+pub spec fn excess(count: Int, weight: Integer, total: Int, buckets: Int) -> Int {
+  count * total - weight.value() * buckets
+}
+
+// True if no bucket that its owner could spare belongs with another version. It would belong there
+// if that version, with it, were less far above its share, or just as far but earlier.
+pub spec fn is_settled(counts: [Int], weights: [Integer], buckets: Int) -> Bool {
+  total = total_of(weights)
+  counts.size == weights.size and every owner in 0..counts.size {
+    every other in 0..counts.size {
+      kept = excess(counts[owner], weights[owner], total, buckets)
+      given = excess(counts[other] + 1, weights[other], total, buckets)
+      counts[owner] <= 1 or kept < given or (kept == given and owner < other)
+    }
+  }
+}
+
 // `shortfall` is how far `count` is below the version's proportional share, times the total weight.
 // It's negative for a count that is above the share.
 type Share { count: Int, shortfall: Integer }
@@ -69,11 +87,45 @@ pub fn apportion(weights: [Integer], buckets: Size) -> List<Int> {
     }
   }
 
+  // This decides who covers the minimums, and who wins a tie.
+  claim is_settled(result, weights, buckets)
+
+  // Versions of the same weight share the cost: they're at most a bucket apart, the earlier ahead.
+  claim every later in 0..weights.size {
+    every earlier in 0..later {
+      if weights[earlier].value() == weights[later].value() {
+        0 <= result[earlier] - result[later] <= 1
+      }
+    }
+  }
+
   var draft = Draft.new(weights, buckets)
   if draft.given() <= buckets { draft.give_leftovers() } else { draft.cover_minimums() }
 
   proof what_fair_means(draft.shares, weights, sum, buckets)
   draft.shares.map(share => share.count)
+}
+
+// The claims on `apportion` leave no choice, since only one list of counts meets them.
+pub proof fn only_one_answer(a: [Int], b: [Int], weights: [Integer], buckets: Size) {
+  require total_of(weights) > 0 and a.sum() == buckets and b.sum() == buckets
+  require every count in a { count >= 1 }, every count in b { count >= 1 }
+  require is_settled(a, weights, buckets) and is_settled(b, weights, buckets)
+  claim a == b
+
+  prove every i in 0..a.size {
+    every j in 0..a.size { a[i] <= b[i] or a[j] >= b[j] }
+  } by {
+    no_bucket_changes_hands(a, b, weights, buckets, i, j)
+  }
+
+  prove (every i in 0..a.size { a[i] <= b[i] }) or (every i in 0..a.size { b[i] <= a[i] })
+
+  if every i in 0..a.size { a[i] <= b[i] } {
+    smaller_counts_add_up_to_less(a, b)
+  } else {
+    smaller_counts_add_up_to_less(b, a)
+  }
 }
 
 // Gives each version the whole part of its share, or one bucket if that's more.
@@ -164,6 +216,9 @@ fn furthest_below(shares: [Share]) -> Size {
   proved require shares.size > 0
   claim result < shares.size
   claim every share in shares { share.shortfall.value() <= shares[result].shortfall.value() }
+  claim every at in 0..result {
+    shares[at].shortfall.value() < shares[result].shortfall.value()
+  }
 
   var best = 0
   for at, share in shares {
@@ -180,6 +235,12 @@ fn furthest_above(shares: [Share]) -> Size {
   claim result < shares.size and shares[result].count > 1
   claim every share in shares {
     if share.count > 1 { share.shortfall.value() >= shares[result].shortfall.value() }
+  }
+
+  claim every at in result + 1..shares.size {
+    if shares[at].count > 1 {
+      shares[at].shortfall.value() > shares[result].shortfall.value()
+    }
   }
 
   var best = 0

@@ -19,6 +19,11 @@ test "the minimum comes out of a leftover bucket before anyone's whole part" {
   expect counts_for([99_998, 1, 1], 10_000) == [9998, 1, 1]
 }
 
+test "the minimums are paid for evenly, and not by one version" {
+  expect counts_for([1_000_000, 1_000_000, 1, 1, 1, 1, 1, 1], 10_000)[..2] == [4997, 4997]
+  expect counts_for([9_000_000, 1_000_000, 1, 1, 1, 1, 1, 1], 10_000)[..2] == [8997, 997]
+}
+
 test "nobody gives up their only bucket" {
   expect counts_for([1000, 250, 1, 1, 1], 5) == [1, 1, 1, 1, 1]
 }

@@ -1,16 +1,17 @@
 part of shares
 
 // True if everyone has a bucket, the shortfalls are up to date, and no bucket that its owner could
-// spare would be closer to a share somewhere else.
+// spare would be closer to a share somewhere else, or just as close at an earlier version.
 spec fn is_fair(shares: [Share], weights: [Integer], total: Int, buckets: Int) -> Bool {
   shares.size == weights.size
     and every at, share in shares {
       share.count >= 1
         and share.shortfall.value() == weights[at].value() * buckets - share.count * total
     }
-    and every taker in shares {
-      every giver in shares {
-        if giver.count > 1 { taker.shortfall.value() - giver.shortfall.value() <= total }
+    and every to, taker in shares {
+      every from, giver in shares {
+        gap = taker.shortfall.value() - giver.shortfall.value()
+        giver.count <= 1 or gap < total or (gap == total and from < to)
       }
     }
 }
@@ -66,5 +67,30 @@ proof fn what_fair_means(shares: [Share], weights: [Integer], total: Int, bucket
     every j, light in weights {
       if heavy.value() > light.value() { shares[i].count >= shares[j].count }
     }
+  }
+}
+
+// Two settled lists of counts can't disagree on whether `i` or `j` should have a bucket.
+proof fn no_bucket_changes_hands(
+  a: [Int],
+  b: [Int],
+  weights: [Integer],
+  buckets: Int,
+  i: Int,
+  j: Int,
+) {
+  require total_of(weights) > 0
+    and is_settled(a, weights, buckets)
+    and is_settled(b, weights, buckets)
+  require 0 <= i < a.size and 0 <= j < a.size and b[i] >= 1 and a[j] >= 1
+  claim a[i] <= b[i] or a[j] >= b[j]
+}
+
+proof fn smaller_counts_add_up_to_less(low: [Int], high: [Int]) {
+  require low.size == high.size and every at in 0..low.size { low[at] <= high[at] }
+  claim low == high or low.sum() < high.sum()
+
+  if low.size > 0 {
+    smaller_counts_add_up_to_less(low[..low.size - 1], high[..low.size - 1])
   }
 }
