@@ -49,8 +49,15 @@ pub fn allocate(weights: [Weight], previous: Assignment?) -> Assignment {
 
   claim if succeeds and previous is some(owners) { placement.moves_fewest(owners, result) }
 
+  // Which buckets each version gets.
+  claim if succeeds and previous is none { placement.in_name_order(result) }
+  claim if succeeds and previous is some(owners) {
+    placement.gives_up_highest(owners, result) and placement.arrives_in_order(owners, result)
+  }
+
   live = live_versions(weights)
   counts = count_buckets(live)
+  prove placement.in_name_order(counts.keys())
   owners = if previous is some(before) {
     placement.rearrange(before, counts)
   } else {
@@ -77,6 +84,10 @@ fn live_versions(weights: [Weight]) -> List<Weight> {
 
   claim if succeeds {
     every weight in weights { weight.amount.value() <= 0 or result.has(weight) }
+  }
+
+  claim if succeeds {
+    placement.in_name_order(result.map(weight => weight.version))
   }
 
   var seen = Set<Text>()

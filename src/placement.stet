@@ -24,9 +24,34 @@ pub spec fn moves_fewest(before: [Text], after: [Text]) -> Bool {
   }
 }
 
+// True if no version gives up a bucket and keeps a higher one.
+pub spec fn gives_up_highest(before: [Text], after: [Text]) -> Bool {
+  before.size == after.size and every high in 0..before.size {
+    every low in 0..high {
+      if before[low] == before[high] and after[high] == before[high] { after[low] == before[low] }
+    }
+  }
+}
+
+// True if the buckets that move, from lowest to highest, go to versions in order of name.
+pub spec fn arrives_in_order(before: [Text], after: [Text]) -> Bool {
+  before.size == after.size and every high in 0..before.size {
+    every low in 0..high {
+      if after[low] != before[low] and after[high] != before[high] { after[low] <= after[high] }
+    }
+  }
+}
+
+pub spec fn in_name_order(names: [Text]) -> Bool {
+  every high in 0..names.size {
+    every low in 0..high { names[low] <= names[high] }
+  }
+}
+
 // Gives each version one run of buckets, in the order of `counts`.
 pub fn lay_out(counts: Counts) -> List<Text> {
   claim result.size == counts.values().sum() and has_counts(result, counts)
+  claim if in_name_order(counts.keys()) { in_name_order(result) }
 
   var owners = List<Text>()
   for version, count in counts {
@@ -46,6 +71,8 @@ pub fn rearrange(previous: [Text], counts: Counts) -> List<Text> {
   proved require previous.size == counts.values().sum()
   claim result.size == previous.size and has_counts(result, counts)
   claim moves_fewest(previous, result)
+  claim gives_up_highest(previous, result)
+  claim if in_name_order(counts.keys()) { arrives_in_order(previous, result) }
 
   var needed = copy counts
   var kept = List<Text?>()
@@ -58,6 +85,13 @@ pub fn rearrange(previous: [Text], counts: Counts) -> List<Text> {
     invariant needed.values().sum() == kept.count_of(none) + previous.size - bucket
     invariant every at, slot in kept {
       slot == some(previous[at]) or (slot is none and due(needed, previous[at]) == 0)
+    }
+
+    invariant needed.keys() == counts.keys()
+    invariant every high in 0..bucket {
+      every low in 0..high {
+        if previous[low] == previous[high] and kept[low] is none { kept[high] is none }
+      }
     }
 
     if needed.get(owner) is some(count) and count > 0 {
@@ -86,6 +120,14 @@ fn fill_gaps(kept: [Text?], arrivals: [Text]) -> List<Text> {
     if kept[at] is none { arrivals.has(owner) } else { kept[at] == some(owner) }
   }
 
+  claim if in_name_order(arrivals) {
+    every high in 0..kept.size {
+      every low in 0..high {
+        if kept[low] is none and kept[high] is none { result[low] <= result[high] }
+      }
+    }
+  }
+
   var owners = List<Text>(), used = 0
   for bucket, slot in kept {
     invariant owners.size == bucket
@@ -93,6 +135,10 @@ fn fill_gaps(kept: [Text?], arrivals: [Text]) -> List<Text> {
       and used <= arrivals.size
     invariant every name: Text {
       owners.count_of(name) == kept[..bucket].count_of(some(name)) + arrivals[..used].count_of(name)
+    }
+
+    invariant every at, owner in owners {
+      if kept[at] is none { arrivals[..used].has(owner) }
     }
 
     if slot is some(owner) {

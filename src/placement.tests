@@ -46,3 +46,29 @@ test "only the buckets that a version has too many of move" (buckets: List<(Vers
     )
   })
 }
+
+// README.md's words, a bucket at a time. Unlike the code, it starts from the highest bucket.
+fn model_owners(previous: [Text], wanted: [Text]) -> List<Text?> {
+  var owners: List<Text?> = previous.map(owner => some(owner))
+  for bucket, owner in reverse previous {
+    if owners.count(held => held == owner) > wanted.count(name => name == owner) {
+      owners[bucket] = none
+    }
+  }
+
+  for version in wanted.sorted() {
+    if owners.count(held => held == version) < wanted.count(name => name == version) {
+      free = owners.find_where(held => held is none) else panic("a bucket was given up")
+      owners[free] = version
+    }
+  }
+
+  owners
+}
+
+test "every bucket goes where the model puts it" (buckets: List<(Version, Version)>) {
+  previous = buckets.map(bucket => "{bucket.0.name}")
+  wanted = buckets.map(bucket => "{bucket.1.name}").sorted()
+  expect rearrange(previous, counts_of(wanted)).map(owner => some(owner))
+    == model_owners(previous, wanted)
+}
