@@ -18,7 +18,8 @@ pub Damage is Shown {
       :not_csv(cause) => "{cause}"
       :bad_header => "the first line has to be bucket,version"
       :bad_bucket(line) => "line {line}: a bucket is a number from 0 to {bucket_count - 1}"
-      :bad_version(line) => "line {line}: {weights.Problem.bad_name.message}"
+      :bad_version(line) =>
+        "line {line}: a version needs a name, with no spaces, control characters or ="
       :second_owner(line, bucket) => "line {line}: bucket {bucket} already has an owner"
       :no_owner(bucket) => "bucket {bucket} has no owner"
     }

@@ -39,6 +39,10 @@ test "a damaged row is refused with its line" {
   expect decode(sample().replace("\n7,b\n", "\n7, b\n")) fails :bad_version(9)
 }
 
+test "a name that no command line could give is refused" {
+  expect decode(sample().replace("\n7,b\n", "\n7,b=5\n")) fails :bad_version(9)
+}
+
 test "a file of another kind is refused" {
   expect decode(each("", "0,a\n", "version,bucket\n")) fails :bad_header
   expect decode("bucket,version\n{each("0", "0,a,b", "0,\"a")}\n") fails :not_csv(_)

@@ -22,7 +22,9 @@ pub BadWeight is Shown {
 type Written { version: Text, digits: Nat, places: Size }
 
 pub fn is_version_name(name: Str) -> Bool {
-  not name.is_empty() and name.char_list().all(c => not c.is_space() and not c.is_unsafe_to_print())
+  not name.is_empty()
+    and not name.has('=')
+    and name.char_list().all(c => not c.is_space() and not c.is_unsafe_to_print())
 }
 
 spec fn name_in(argument: [u8]) -> [u8] { argument.cut('=').0 }
