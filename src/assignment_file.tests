@@ -1,3 +1,5 @@
+import random
+
 fn alternating(even: Str, odd: Str) -> Assignment {
   List.filled_by(bucket_count, bucket => if bucket % 2 == 0 { "{even}" } else { "{odd}" })
 }
@@ -46,4 +48,50 @@ test "a name that no command line could give is refused" {
 test "a file of another kind is refused" {
   expect decode(each("", "0,a\n", "version,bucket\n")) fails :bad_header
   expect decode("bucket,version\n{each("0", "0,a,b", "0,\"a")}\n") fails :not_csv(_)
+}
+
+// What names are made from, so that most of them are awkward for CSV.
+table Piece | text: Str {
+  letter    | "a"
+  digit     | "7"
+  comma     | ","
+  quote     | "\""
+  mark      | "\u{feff}"
+  wide      | "版"
+  heading   | "version"
+}
+
+// Owners in no pattern, with one name or many.
+fn scattered(spellings: [(Piece, List<Piece>)], edit rng: random.Rng) -> Assignment {
+  names = spellings.map(((first, rest)) => first.text + rest.map(piece => piece.text).join(""))
+  List.filled_by(bucket_count, _ => rng.choice(names) else "only")
+}
+
+fn quoted_rows(owners: Assignment) -> List<Text> {
+  List.filled_by(bucket_count, bucket => "{bucket},\"{owners[bucket].replace("\"", "\"\"")}\"\n")
+}
+
+test "any owners read back the same, from rows in any order" (
+  names: List<(Piece, List<Piece>)>,
+  seed: u64,
+) {
+  var rng = random.new(seed)
+  owners = scattered(names, edit rng)
+  expect decode(encode(owners)) == owners
+
+  var rows = quoted_rows(owners)
+  rng.shuffle(edit rows)
+  expect decode("bucket,version\n" + rows.join("")) == owners
+}
+
+test "any row that is lost or repeated is noticed" (names: List<(Piece, List<Piece>)>, seed: u64) {
+  var rng = random.new(seed)
+  var rows = quoted_rows(scattered(names, edit rng))
+  lost = rng.below(bucket_count)
+  rows.remove(lost)
+  expect decode("bucket,version\n" + rows.join("")) fails :no_owner(bucket) and bucket == lost
+
+  // With another row twice, the number of rows is right again.
+  rows.insert(rng.below(bucket_count), rows[rng.below(rows.size)])
+  expect decode("bucket,version\n" + rows.join("")) fails :second_owner(_, _)
 }
