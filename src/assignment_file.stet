@@ -69,9 +69,22 @@ pub spec fn has_valid_names(owners: [Text]) -> Bool {
 }
 
 pub fn encode(owners: Assignment) -> Text {
+  claim is_csv(result) and spells(result, owners)
+
   var writer = csv.Writer.for_programs(',', line_ending: :lf)
   writer.write_row(["bucket", "version"])
-  for bucket, owner in owners { writer.write_row(["{bucket}", owner]) }
+  spec table = table_for(owners)
+  proof csv.written_table_grows(writer.pending_text(), [], table, 0, writer)
+  for bucket, owner in owners {
+    invariant csv.is_written_table(writer.pending_text(), table[..bucket + 1], ',', false)
+    invariant writer.separator_byte() == ',' and not writer.escapes_formulas()
+
+    spec before = writer.pending_text()
+    writer.write_row(["{bucket}", owner])
+    proof csv.written_table_grows(writer.pending_text(), before, table, bucket + 1, writer)
+  }
+
+  proof written_table_spells(writer.pending_text(), owners)
   writer.take_text()
 }
 
@@ -81,13 +94,29 @@ pub fn decode(text: Str) -> Assignment {
     result.size == 10_000 and is_csv(text) and spells(text, result) and has_valid_names(result)
   }
 
+  // No sound file is refused.
+  claim every owners: Assignment {
+    if is_csv(text) and spells(text, owners) and has_valid_names(owners) {
+      succeeds and result == owners
+    }
+  }
+
   found = read_rows(text) catch csv.ParseError(cause) { fail Damage.not_csv(cause) }
   List.filled_by(bucket_count, bucket => found[bucket] else fail Damage.no_owner(bucket))
+}
+
+pub proof fn a_saved_file_reads_back(owners: Assignment) {
+  require has_valid_names(owners)
+  claim decode(encode(owners)) == owners
 }
 
 fn read_rows(text: Str) -> List<Text?> {
   spec table = table_in(text)
   claim if succeeds { is_csv(text) }
+  claim every owners: Assignment {
+    if is_csv(text) and spells(text, owners) and has_valid_names(owners) { succeeds }
+  }
+
   claim if succeeds {
     table.size > 0
       and table[0] == ["bucket".bytes, "version".bytes]
@@ -113,9 +142,12 @@ fn read_rows(text: Str) -> List<Text?> {
     bucket = number.parse_digits(10) else fail Damage.bad_bucket(reader.line)
     if bucket >= bucket_count { fail Damage.bad_bucket(reader.line) }
     if not weights.is_version_name(version) { fail Damage.bad_version(reader.line) }
+    spec done += [[number.bytes, version.bytes]]
+    prove table[1..] == done + csv.table_of(reader.remaining(), ',')
+    prove if found[bucket] is not none { rows_for(bucket, done) == 2 }
+    prove rows_for(bucket, table[1..]) >= rows_for(bucket, done)
     if found[bucket] is not none { fail Damage.second_owner(reader.line, bucket) }
     found[bucket] = version
-    spec done += [[number.bytes, version.bytes]]
   }
 
   found
