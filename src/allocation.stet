@@ -27,7 +27,7 @@ pub Refusal is Shown {
 
 spec fn names_differ(weights: [Weight]) -> Bool { weights.all_distinct(weight => weight.version) }
 
-spec fn is_possible(weights: [Weight]) -> Bool {
+pub spec fn is_possible(weights: [Weight]) -> Bool {
   names_differ(weights) and 1 <= weights.count(weight => weight.amount.value() > 0) <= 10_000
 }
 

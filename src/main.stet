@@ -34,30 +34,62 @@ fn read_previous(path: Path) -> Assignment {
   }
 }
 
+// What to save, and what to print once it's saved.
+data Change { contents: Text, summary: Text }
+
+spec fn has_valid_names(wanted: [Weight]) -> Bool {
+  every weight in wanted { weights.is_version_name(weight.version) }
+}
+
+// `existing` is what the --out file holds now.
+fn plan(wanted: [Weight], previous: Assignment?, existing: [u8]?) -> Change {
+  proved require has_valid_names(wanted)
+
+  // The next run will read just what was allocated, and that's what the report describes.
+  claim if succeeds {
+    owners = allocation.allocate(wanted, previous)
+    assignment_file.decode(result.contents) == owners
+      and result.summary == report.describe(previous, owners)
+  }
+
+  // A first assignment never replaces a different one, and nothing else stops a possible request.
+  spec must_match = previous is none and existing is some(bytes) and bytes.size > 0
+  claim if succeeds and must_match { existing == result.contents.bytes }
+  claim if allocation.is_possible(wanted) and not must_match { succeeds }
+
+  owners = allocation.allocate(wanted, previous) catch refusal {
+    fail Failure { exit: :impossible, message: "{refusal}" }
+  }
+
+  contents = assignment_file.encode(owners)
+
+  // Forgetting --previous would otherwise reshuffle live traffic, and report that nothing moved.
+  if previous is none
+      and existing is some(held)
+      and not held.is_empty()
+      and held != contents.bytes {
+    fail Failure {
+      exit: :bad_input,
+      message: "the --out file already exists: name it in --previous too, or remove it to start again",
+    }
+  }
+
+  Change { contents, summary: report.describe(previous, owners) }
+}
+
 // Saves the new assignment, and returns the report.
 fn reassign(wanted: [Weight], previous_path: Path?, out: Path) -> Text {
+  proved require has_valid_names(wanted)
+
   var summary = ""
 
   // Runs that write the same file take turns. The previous assignment is read during the turn, so
   // if it's that file, the moves are counted from what is really being replaced.
   io.update(out, existing => {
     previous: Assignment? = if previous_path is some(path) { read_previous(path) } else { none }
-    owners = allocation.allocate(wanted, previous) catch refusal {
-      fail Failure { exit: :impossible, message: "{refusal}" }
-    }
-
-    contents = assignment_file.encode(owners).into_bytes()
-
-    // Forgetting --previous would otherwise reshuffle live traffic, and report that nothing moved.
-    if previous is none and existing is some(held) and not held.is_empty() and held != contents {
-      fail Failure {
-        exit: :bad_input,
-        message: "the --out file already exists: name it in --previous too, or remove it to start again",
-      }
-    }
-
-    summary = report.describe(previous, owners)
-    contents
+    change = plan(wanted, previous, existing)
+    summary = change.summary
+    change.contents.into_bytes()
   }) catch io.Error(e) {
     fail Failure { exit: :write_failed, message: "the assignment may not have been saved: {e}" }
   }
@@ -66,6 +98,10 @@ fn reassign(wanted: [Weight], previous_path: Path?, out: Path) -> Text {
 }
 
 fn run(options: Options) {
+  // The report is only printed once the file is saved, and nothing else writes a file.
+  claim before io.write_stdout(_) { io.update returned _ }
+  claim never uses files except [files.read, io.update]
+
   wanted = weights.parse(options.weights) catch e {
     fail Failure { exit: :bad_input, message: "{e}" }
   }

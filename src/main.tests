@@ -1,5 +1,6 @@
 // These tests run the real main on a simulated machine. Each command starts with an option, since
 // the simulator would take a leading VERSION=WEIGHT for an environment variable.
+import big { Integer }
 import server/scenarios {
   CommandResult, check_all_or_nothing, check_concurrent, read_file, run_command, start_command,
 }
@@ -52,6 +53,43 @@ test "a change can go to another file, or be made in place" with scenarios {
       }
 
       expect read_file(out) == at_25_percent()
+    }
+  })
+}
+
+type Version = a | b | c | d
+
+// Weights in thousandths. A version that has none is left off the command line.
+type Step = [u32?; 4]
+type Rollout = List<Step> where it.size <= 3
+
+fn saved_owners(path: Str) -> List<Text> {
+  text = read_file(path) else panic("the file is missing")
+  text.lines()[1..].map(line => "{line.cut(',').1 else ""}")
+}
+
+test "each step of a rollout saves and prints what its weights call for" (steps: Rollout)
+    with scenarios {
+  set_time_limit(120s)
+  with_tool(() => {
+    for step in steps {
+      var command = "-p live -o live", wanted = List<Weight>()
+      for version in reverse Version.all {
+        weight = step[Int(version)] else continue
+        decimals = "{weight / 1000}.{(Int(weight) % 1000).zero_pad(3)}"
+        command.add(" {version.name}={decimals.without_trailing_zeros()}")
+        wanted.push(Weight { version: version.name, amount: Integer.from_int(weight) })
+      }
+
+      before = saved_owners("live")
+      ran = run_command(command)
+      if wanted.any(weight => weight.amount.sign() > 0) {
+        after = allocation.allocate(wanted, before)
+        expect saved_owners("live") == after
+        expect ran == CommandResult { stdout: report.describe(before, after) }
+      } else {
+        expect ran.exit_code == 1 and ran.stdout == "" and saved_owners("live") == before
+      }
     }
   })
 }
