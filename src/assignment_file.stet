@@ -90,6 +90,7 @@ pub fn encode(owners: Assignment) -> Text {
 
 // The rows may be in any order, but every bucket has to have exactly one.
 pub fn decode(text: Str) -> Assignment {
+  claim terminates
   claim if succeeds {
     result.size == 10_000 and is_csv(text) and spells(text, result) and has_valid_names(result)
   }

@@ -44,6 +44,7 @@ spec fn has_valid_names(wanted: [Weight]) -> Bool {
 // `existing` is what the --out file holds now.
 fn plan(wanted: [Weight], previous: Assignment?, existing: [u8]?) -> Change {
   proved require has_valid_names(wanted)
+  claim terminates
 
   // The next run will read just what was allocated, and that's what the report describes.
   claim if succeeds {

@@ -59,6 +59,7 @@ spec fn same_ratio(x: Int, y: Int, a: [u8], b: [u8]) -> Bool {
 // Multiplies all of the weights by the same power of ten, so that they're whole numbers in exactly
 // the ratios that were written.
 pub fn parse(arguments: [Text]) -> List<Weight> {
+  claim terminates
   claim succeeds == every argument in arguments { is_well_formed(argument) }
   claim if succeeds {
     result.size == arguments.size and every at, weight in result {
