@@ -32,6 +32,20 @@ test "a name that is missing or can't be seen is refused" {
   expect parse(["{name}=1"]) fails BadWeight { problem: :bad_name, .. }
 }
 
+// The claims call `is_version_name` as the code does, so they wouldn't notice a slip in it.
+test "a name can have any visible ASCII but =, and no space or control anywhere" {
+  for code in 0..128 {
+    c = Char(u8(code))
+    for name in ["{c}", "{c}a", "a{c}", "a{c}b"] {
+      expect is_version_name(name) == ('!' <= code <= '~' and code != '=')
+    }
+  }
+
+  for c in "\u{85}\u{9b}\u{61c}\u{2003}\u{200e}\u{2028}\u{202e}\u{2066}\u{3000}".chars {
+    expect not is_version_name("a{c}b")
+  }
+}
+
 test "generated decimals keep their exact value" (whole: u32, thousandths: u16) {
   part_text = (Int(thousandths) % 1000).zero_pad(3)
   expect amounts("a={whole}.{part_text} b=1") == "a:{Int(whole) * 1000 + thousandths % 1000} b:1000"
