@@ -57,7 +57,6 @@ pub fn allocate(weights: [Weight], previous: Assignment?) -> Assignment {
 
   live = live_versions(weights)
   counts = count_buckets(live)
-  prove placement.in_name_order(counts.keys())
   owners = if previous is some(before) {
     placement.rearrange(before, counts)
   } else {

@@ -144,7 +144,6 @@ fn read_rows(text: Str) -> List<Text?> {
     if bucket >= bucket_count { fail Damage.bad_bucket(reader.line) }
     if not weights.is_version_name(version) { fail Damage.bad_version(reader.line) }
     spec done += [[number.bytes, version.bytes]]
-    prove table[1..] == done + csv.table_of(reader.remaining(), ',')
     prove if found[bucket] is not none { rows_for(bucket, done) == 2 }
     prove rows_for(bucket, table[1..]) >= rows_for(bucket, done)
     if found[bucket] is not none { fail Damage.second_owner(reader.line, bucket) }

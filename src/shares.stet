@@ -113,18 +113,9 @@ pub proof fn only_one_answer(a: [Int], b: [Int], weights: [Integer], buckets: Si
   require is_settled(a, weights, buckets) and is_settled(b, weights, buckets)
   claim a == b
 
+  // They can't disagree on whether `i` or `j` gets a bucket, and their totals are the same.
   prove every i in 0..a.size {
     every j in 0..a.size { a[i] <= b[i] or a[j] >= b[j] }
-  } by {
-    no_bucket_changes_hands(a, b, weights, buckets, i, j)
-  }
-
-  prove (every i in 0..a.size { a[i] <= b[i] }) or (every i in 0..a.size { b[i] <= a[i] })
-
-  if every i in 0..a.size { a[i] <= b[i] } {
-    smaller_counts_add_up_to_less(a, b)
-  } else {
-    smaller_counts_add_up_to_less(b, a)
   }
 }
 

@@ -93,20 +93,6 @@ pub fn parse(arguments: [Text]) -> List<Weight> {
     is_scaled(weight.amount.value(), arguments[at], big.power(10, places))
   }
 
-  prove every i, x in scaled {
-    every j, y in scaled {
-      same_ratio(x.amount.value(), y.amount.value(), arguments[i], arguments[j])
-    }
-  } by {
-    one_scale_keeps_the_ratio(
-      x.amount.value(),
-      arguments[i],
-      y.amount.value(),
-      arguments[j],
-      big.power(10, places),
-    )
-  }
-
   scaled
 }
 

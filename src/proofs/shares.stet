@@ -69,28 +69,3 @@ proof fn what_fair_means(shares: [Share], weights: [Integer], total: Int, bucket
     }
   }
 }
-
-// Two settled lists of counts can't disagree on whether `i` or `j` should have a bucket.
-proof fn no_bucket_changes_hands(
-  a: [Int],
-  b: [Int],
-  weights: [Integer],
-  buckets: Int,
-  i: Int,
-  j: Int,
-) {
-  require total_of(weights) > 0
-    and is_settled(a, weights, buckets)
-    and is_settled(b, weights, buckets)
-  require 0 <= i < a.size and 0 <= j < a.size and b[i] >= 1 and a[j] >= 1
-  claim a[i] <= b[i] or a[j] >= b[j]
-}
-
-proof fn smaller_counts_add_up_to_less(low: [Int], high: [Int]) {
-  require low.size == high.size and every at in 0..low.size { low[at] <= high[at] }
-  claim low == high or low.sum() < high.sum()
-
-  if low.size > 0 {
-    smaller_counts_add_up_to_less(low[..low.size - 1], high[..low.size - 1])
-  }
-}

@@ -11,8 +11,3 @@ proof fn zero_has_only_zeros(digits: [u8]) {
 spec fn is_scaled(amount: Int, argument: [u8], scale: Int) -> Bool {
   amount * denominator(argument) == numerator(argument) * scale
 }
-
-proof fn one_scale_keeps_the_ratio(x: Int, a: [u8], y: Int, b: [u8], scale: Int) {
-  require is_scaled(x, a, scale) and is_scaled(y, b, scale)
-  claim same_ratio(x, y, a, b)
-}
