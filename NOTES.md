@@ -14,12 +14,17 @@
 3. Counts follow the largest remainder method, and depart from it only to cover that minimum.
 4. No more buckets move than the new counts require.
 5. The order in which the weights are listed makes no difference.
-6. The report names exactly the buckets that moved.
+6. The report names exactly the buckets that moved, and its counts and total are the real ones.
 7. A refused request or a crash never damages an assignment file.
+8. Weights are used in exactly the ratios that were written.
+9. A saved file reads back as the same owners, and a file is read only if it has exactly one row for
+   each bucket.
+10. Versions of the same weight are never more than one bucket apart.
 
 ## Other rules
 - A version's name has no spaces, control characters or `=`, and names are compared byte for byte.
-  One that starts with a dash goes after `--`.
+  That goes for the previous file too. On the command line, one that starts with a dash goes after
+  `--`.
 - A weight has no sign, exponent or percent sign.
 - The previous file may have its rows in any order, CR LF and a byte-order mark. One that is missing
   or damaged is refused, and is never treated as a fresh start.

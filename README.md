@@ -46,24 +46,57 @@ To look at a change before it goes live, give `--out` another file.
 | 4 | The file was saved, but the report couldn't be printed. |
 
 ## What's proved
-These hold for any weights and previous assignment, once they've been read, whenever the allocation
-finishes:
+These hold for any input, unless the program panics or runs out of memory. They rely on the claims
+of Stet's own libraries, such as those for big numbers and CSV.
+
+**Reading the weights**
+- Each weight keeps its name, and any two keep exactly the ratio that was written. A positive weight
+  stays positive, however tiny, and a zero stays zero.
+- They're accepted just if each is a valid name, `=`, and digits with at most one decimal point.
+
+**The counts**
 - Each of the 10,000 buckets has one owner. Every version with a positive weight owns at least one,
   and no other version owns any.
 - Every version gets the whole part of its share or one more, and apart from the minimum, a leftover
   bucket never passes over a bigger fraction. If the whole parts and the minimums don't all fit,
   nobody gets more than their whole part or their minimum.
-- No version gets fewer buckets than one with less weight.
-- No assignment with the same counts would move fewer buckets.
-- The order of the weights makes no difference.
+- A version never has a bucket that it could spare if another, given that bucket, would be less far
+  above its exact share, or just as far and earlier by name. Only one set of counts meets that, so
+  it settles who covers the minimums and who wins each tie.
+- No version gets fewer buckets than one with less weight, and two of the same weight are at most
+  one bucket apart.
+- The order of the weights that were read makes no difference to the assignment.
 - Weights are refused as impossible in just the three cases in the table above.
-- The ranges that the report is made from cover exactly the buckets that moved, once each, with their
-  real owners.
+
+**Which buckets move**
+- No assignment with the same counts would move fewer buckets.
+- No version gives up a bucket and keeps a higher one. The buckets that move go, from lowest to
+  highest, to versions in order of name. A first assignment is in order of name too.
+
+**The file**
+- A previous file's text is accepted just if it's CSV with the header, exactly one row with a valid
+  name for each bucket, and no other row. Each bucket is read with the owner in its row.
+- The text that's made for saving reads back as exactly the owners that were allocated.
+- Without a previous assignment, a request is refused if what `--out` was found to hold is neither
+  empty nor the same text.
+
+**The report**
+- It describes the same assignment as the text that's made for saving, and is only printed after a
+  save has succeeded.
+- The table's cells have one row, in order of name, for each version that has a bucket before or
+  after, with its real counts.
+- The total is the number of buckets that changed owner. The lines below it cover exactly those
+  buckets, once each and in order, with their real owners.
+
+Parsing, allocating and making the file's text and the report never loop forever.
 
 ## What's only tested
-- Reading the weights, reading and writing the file, and the report's text and totals.
-- Who wins a tie, who covers a minimum when the whole parts don't fit, and which buckets move.
+- Which characters make a name valid. The proofs call the same function as the code does.
+- Laying the table's cells out in columns, and that neighbors with the same move share a line.
+- The code around the proved parts: the options, reading the files, passing on the text to be saved
+  and printed, the messages and the exit codes. Generated rollouts go through the whole command.
 - That a refusal writes nothing, that a crash or a failing disk leaves the old file or the new one,
   and that runs on the same file take turns.
-- That it finishes without a panic. With 10,000 versions it takes under a second, though weights
-  with thousands of digits can take longer.
+- That it doesn't panic. Any index or arithmetic that isn't proved safe is checked at run time.
+- Its speed. With 10,000 versions it takes under a second, though weights with thousands of digits
+  can take longer.
