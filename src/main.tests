@@ -136,6 +136,16 @@ test "a refusal is explained, and writes nothing" with scenarios {
   })
 }
 
+// A byte-order mark comes along with `$(cat weights.txt)`, and a zero-width space with a paste.
+test "an invisible character doesn't turn a live version into a new one" with scenarios {
+  with_tool(() => {
+    for stable in ["\u{feff}stable", "stable\u{200b}"] {
+      expect run_command("-p live -o live {stable}=95 canary=5").exit_code == 2
+      expect read_file("live") == at_5_percent()
+    }
+  })
+}
+
 test "a report that can't be printed isn't mistaken for a failed save" with scenarios {
   with_tool(() => {
     process = start_command("-p live -o live canary=25 stable=75")
