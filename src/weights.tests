@@ -1,3 +1,5 @@
+import unicode
+
 fn amounts(line: Str) -> Text {
   parse(line.words().map(word => "{word}"))
     .map(weight => "{weight.version}:{weight.amount}")
@@ -43,6 +45,28 @@ test "a name can have any visible ASCII but =, and no space or control anywhere"
 
   for c in "\u{85}\u{9b}\u{61c}\u{2003}\u{200e}\u{2028}\u{202e}\u{2066}\u{3000}".chars {
     expect not is_version_name("a{c}b")
+  }
+}
+
+// This includes accents, which take no column of their own.
+fn can_be_seen(c: Char) -> Bool {
+  unicode.is_printable(c) and not c.is_space() and not unicode.is_default_ignorable(c)
+}
+
+fn is_accepted(name: Str) -> Bool {
+  _ = parse(["{name}=1"]) catch _ { return false }
+  true
+}
+
+test "every character of a weight's name can be seen, and any that can is allowed" {
+  set_time_limit(120s)
+  for code in 0..=0x10_ffff {
+    c = Char.of(u32(code)) else continue
+    if can_be_seen(c) {
+      expect is_accepted("a{c}") == (c != '=')
+    } else if unicode.is_default_ignorable(c) or unicode.char_width(c) == 0 or c.is_space() {
+      for name in ["{c}", "{c}a", "a{c}", "a{c}b"] { expect not is_accepted(name) }
+    }
   }
 }
 
