@@ -25,6 +25,9 @@
 - A version's name has no spaces, control characters or `=`, and names are compared byte for byte.
   That goes for the previous file too. On the command line, one that starts with a dash goes after
   `--`.
+- A weight's name also has no invisible character, such as a zero-width space, a byte-order mark or
+  the joiner in an emoji, and none that is private or unassigned in Unicode. A previous file may
+  have such a name, so that buckets can be moved off it.
 - A weight has no sign, exponent or percent sign.
 - The previous file may have its rows in any order, CR LF and a byte-order mark. One that is missing
   or damaged is refused, and is never treated as a fresh start.

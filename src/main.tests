@@ -146,6 +146,14 @@ test "an invisible character doesn't turn a live version into a new one" with sc
   })
 }
 
+test "buckets can be moved off a name that has an invisible character" with scenarios {
+  with_tool(() => {
+    scenarios.write_file("live", file_of([("canary", 500), ("\u{feff}stable", 9500)]))
+    expect run_command("-p live -o live stable=95 canary=5").exit_code == 0
+    expect read_file("live") == at_5_percent()
+  })
+}
+
 test "a report that can't be printed isn't mistaken for a failed save" with scenarios {
   with_tool(() => {
     process = start_command("-p live -o live canary=25 stable=75")

@@ -2,6 +2,7 @@
 
 import big { Integer, Nat }
 import system
+import unicode
 import ./allocation { Weight }
 
 part proofs/weights
@@ -9,6 +10,7 @@ part proofs/weights
 pub table Problem | message: LogLine {
   no_equals_sign  | "expected VERSION=WEIGHT, as in canary=5"
   bad_name        | "a version needs a name, with no spaces or control characters"
+  invisible       | "the name has an invisible character in it, so type it again"
   bad_number      | "a weight has to be zero or more, in plain digits such as 5 or 0.25"
 }
 
@@ -27,6 +29,12 @@ pub fn is_version_name(name: Str) -> Bool {
     and name.char_list().all(c => not c.is_space() and not c.is_unsafe_to_print())
 }
 
+// A name with one of these looks like a live version's, but would take all of its buckets. Only the
+// weights are checked, so that buckets can still be moved off such a name in a previous file.
+fn has_invisible_char(name: Str) -> Bool {
+  name.char_list().any(c => not unicode.is_printable(c) or unicode.is_default_ignorable(c))
+}
+
 spec fn name_in(argument: [u8]) -> [u8] { argument.cut('=').0 }
 
 spec fn number_in(argument: [u8]) -> [u8] { argument.cut('=').1 else [] }
@@ -42,6 +50,7 @@ spec fn is_above_zero(argument: [u8]) -> Bool {
 
 spec fn is_well_formed(argument: Str) -> Bool {
   is_version_name(argument.cut('=').0)
+    and not has_invisible_char(argument.cut('=').0)
     and digits_in(argument).size > 0
     and every digit in digits_in(argument) { '0' <= digit <= '9' }
 }
@@ -123,6 +132,7 @@ fn parse_one(argument: Str) -> Written {
   (version, some(number)) = argument.cut('=')
     else fail BadWeight { argument, problem: :no_equals_sign }
   if not is_version_name(version) { fail BadWeight { argument, problem: :bad_name } }
+  if has_invisible_char(version) { fail BadWeight { argument, problem: :invisible } }
 
   (whole, after_point) = number.cut('.')
   decimals = after_point else ""
