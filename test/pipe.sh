@@ -1,5 +1,6 @@
 #!/bin/sh
-# Gives the built program its previous assignment through a pipe, which can only be read once.
+# Gives the built program its previous assignment through a pipe, which can only be read once and
+# may be slow. Whatever happens to --out meanwhile, the result has to be the same as from a file.
 set -eu
 
 "$PROGRAM" -o before.csv stable=95 canary=5 > report
@@ -7,11 +8,36 @@ set -eu
 "$PROGRAM" -p before.csv -o expected.csv stable=75 canary=25 > expected_report
 mkfifo pipe
 
-cp before.csv live.csv
-timeout 20 "$PROGRAM" -p pipe -o live.csv stable=75 canary=25 > report &
+nothing() { :; }
+edit() { cp other.csv live.csv; }
+replace() { cp other.csv new.csv && mv new.csv live.csv; }
+remove() { rm live.csv; }
+another_run() { timeout 10 "$PROGRAM" -p live.csv -o live.csv other=1 > other_report; }
 
-# The pipe only opens once the program is reading it.
-{ cp other.csv live.csv; cat before.csv; } > pipe
-wait $! || { echo "the run ended with $?"; exit 1; }
-cmp expected.csv live.csv
-diff expected_report report
+# Runs $1 before the last row. The rest is more than a pipe holds, so the program is reading by then.
+feed() {
+  sed '$d' before.csv
+  "$1" || : > blocked
+  tail -n 1 before.csv
+}
+
+change() { timeout 20 "$PROGRAM" -p "$1" -o live.csv stable=75 canary=25 > report; }
+standard_input() { feed "$1" | change /dev/stdin; }
+
+named_pipe() {
+  change pipe &
+  feed "$1" > pipe
+  wait $!
+}
+
+failures=0
+for source in standard_input named_pipe; do
+  for event in nothing edit replace remove another_run; do
+    cp before.csv live.csv
+    rm -f blocked
+    "$source" "$event" && [ ! -e blocked ] && cmp expected.csv live.csv \
+      && diff expected_report report || { echo "failed: $source, $event"; failures=1; }
+  done
+done
+
+exit "$failures"
