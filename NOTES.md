@@ -33,6 +33,7 @@
   or damaged is refused, and is never treated as a fresh start.
 - Without `--previous`, `--out` has to be new, empty or the same as what would be written. With it,
   `--out` is replaced whatever it holds.
+- `--previous` may be a pipe, such as /dev/stdin. It's read once, and other runs don't wait for it.
 - `--out` is a regular file or a link to one, and can't be a pipe or a device.
 - The report is printed after the save, so a run that is killed between the two leaves no report.
 - The report leaves out a version that has no buckets either before or after.

@@ -34,6 +34,12 @@ fn read_previous(path: Path) -> Assignment {
   }
 }
 
+// A device such as a terminal counts too. A path that is missing doesn't.
+fn is_pipe(path: Path) -> Bool {
+  found = io.stat(path) catch e { fail Failure { exit: :bad_input, message: "{e}" } }
+  found is some(stat) and stat.kind is not :file | :folder
+}
+
 // What to save, and what to print once it's saved.
 data Change { contents: Text, summary: Text }
 
@@ -82,12 +88,18 @@ fn plan(wanted: [Weight], previous: Assignment?, existing: [u8]?) -> Change {
 fn reassign(wanted: [Weight], previous_path: Path?, out: Path) -> Text {
   proved require has_valid_names(wanted)
 
-  var summary = ""
+  // A pipe is read before the turn, since it may be slow, and a turn starts again if another
+  // program changes the file.
+  var previous: Assignment? = none, previous_file = previous_path, summary = ""
+  if previous_path is some(path) and is_pipe(path) {
+    previous = read_previous(path)
+    previous_file = none
+  }
 
-  // Runs that write the same file take turns. The previous assignment is read during the turn, so
-  // if it's that file, the moves are counted from what is really being replaced.
+  // Runs that write the same file take turns. A previous file is read during the turn, so if it's
+  // that file, the moves are counted from what is really being replaced.
   io.update(out, existing => {
-    previous: Assignment? = if previous_path is some(path) { read_previous(path) } else { none }
+    if previous_file is some(path) { previous = read_previous(path) }
     change = plan(wanted, previous, existing)
     summary = change.summary
     change.contents.into_bytes()
