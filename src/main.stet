@@ -111,8 +111,9 @@ fn reassign(wanted: [Weight], previous_path: Path?, out: Path) -> Text {
 }
 
 fn run(options: Options) {
-  // The report is only printed once the file is saved, and nothing else writes a file.
+  // The report is only printed once the file is saved, and nothing else prints or writes a file.
   claim before io.write_stdout(_) { io.update returned _ }
+  claim never uses Console except [io.write_stdout]
   claim never uses files except [files.read, io.update]
 
   wanted = weights.parse(options.weights) catch e {
