@@ -7,6 +7,19 @@
   other way.
 - **Should a tie favor the version that already has the bucket?** That would sometimes save a move.
   But the same weights have to give the same result, so the counts depend on the weights alone.
+- **Should `--out` be replaced if it holds a different assignment from `--previous`?** It is, so that
+  a preview can be run again. But with a stale `--previous`, the report can say that nothing moved
+  while thousands of live buckets do. The alternative is to refuse unless a flag allows it.
+- **Should going back to earlier weights restore the earlier buckets?** It restores the counts, but
+  no history is kept. Taking v2 from 5% to 25% and back leaves it with none of its first 500 buckets.
+- **Should a previous file have to end with a line break?** CSV doesn't need one, so it doesn't. But
+  then a file that's cut inside its last name is accepted, and `v1.10` can be read as `v1.1`.
+- **Should a second `--out` or `--previous` be refused?** The last one wins, as in most commands. So
+  without `--`, the weight `-old=5` is taken for `-o ld=5`, and the run saves to that file instead.
+- **Should names be limited to ASCII?** They aren't, so two can still look alike, as with a Latin and
+  a Cyrillic `a`, and count as different versions.
+- **Should the report be saved too?** It's only printed, after the save. A run that is killed between
+  the two leaves no record of what moved, and running it again says that nothing did.
 
 ## Rules that must always hold
 1. Each of the 10,000 buckets has exactly one owner.
@@ -14,7 +27,8 @@
 3. Counts follow the largest remainder method, and depart from it only to cover that minimum.
 4. No more buckets move than the new counts require.
 5. The order in which the weights are listed makes no difference.
-6. The report names exactly the buckets that moved, and its counts and total are the real ones.
+6. The report names exactly the buckets that moved from `--previous`, and its counts and total are
+   the real ones.
 7. A refused request or a crash never damages an assignment file.
 8. Weights are used in exactly the ratios that were written.
 9. A saved file reads back as the same owners, and a file is read only if it has exactly one row for
@@ -29,13 +43,10 @@
   the joiner in an emoji, and none that is private or unassigned in Unicode. A previous file may
   have such a name, so that buckets can be moved off it.
 - A weight has no sign, exponent or percent sign.
-- The previous file may have its rows in any order, CR LF and a byte-order mark. One that is missing
-  or damaged is refused, and is never treated as a fresh start.
+- The previous file may have its rows in any order, blank lines, CR LF and a byte-order mark. One
+  that is missing or has a bad row is refused, and is never treated as a fresh start.
 - Without `--previous`, `--out` has to be new, empty or the same as what would be written. With it,
   `--out` is replaced whatever it holds.
 - `--previous` may be a pipe, such as /dev/stdin. It's read once, and other runs don't wait for it.
 - `--out` is a regular file or a link to one, and can't be a pipe or a device.
-- The report is printed after the save, so a run that is killed between the two leaves no report.
 - The report leaves out a version that has no buckets either before or after.
-- No history is kept, so going back to earlier weights restores the counts, but may not restore the
-  same buckets.

@@ -27,7 +27,9 @@ Start a rollout, and then widen it:
     7999-9998 stable -> canary
     9999 stable -> probe
 
-To look at a change before it goes live, give `--out` another file.
+To look at a change before it goes live, give `--out` another file. Moves are always counted from
+`--previous`, whatever `--out` held, so make sure that it names what is live. To be able to undo a
+change exactly, keep a copy of the file.
 
 - **Weights** are exact decimals of any size, and only their ratios matter. A version that you leave
   out gets nothing, as if its weight were 0.
@@ -75,7 +77,8 @@ of Stet's own libraries, such as those for big numbers and CSV.
 
 **The file**
 - A previous file's text is accepted just if it's CSV with the header, exactly one row with a valid
-  name for each bucket, and no other row. Each bucket is read with the owner in its row.
+  name for each bucket, and no other row. Each bucket is read with the owner in its row. A file
+  that's cut short inside its very last name still meets that.
 - The text that's made for saving reads back as exactly the owners that were allocated.
 - Without a previous assignment, a request is refused if what `--out` was found to hold is neither
   empty nor the same text.
@@ -91,12 +94,14 @@ of Stet's own libraries, such as those for big numbers and CSV.
 Parsing, allocating and making the file's text and the report never loop forever.
 
 ## What's only tested
-- Which characters make a name valid. The proofs call the same function as the code does.
+- Which characters make a name valid, in a weight or in a file. The proofs call the same functions as
+  the code does.
 - Laying the table's cells out in columns, and that neighbors with the same move share a line.
-- The code around the proved parts: the options, reading the files, passing on the text to be saved
-  and printed, the messages and the exit codes. Generated rollouts go through the whole command.
+- The code around the proved parts: the options, reading files and pipes, passing on the text to be
+  saved and printed, the messages and the exit codes. Generated rollouts go through the whole
+  command.
 - That a refusal writes nothing, that a crash or a failing disk leaves the old file or the new one,
   and that runs on the same file take turns.
 - That it doesn't panic. Any index or arithmetic that isn't proved safe is checked at run time.
-- Its speed. With 10,000 versions it takes under a second, though weights with thousands of digits
-  can take longer.
+- Its speed. With 10,000 versions it takes under a second. If one of thousands of weights has 5,000
+  digits it can take seconds, and with 100,000, over a minute and a gigabyte.
