@@ -24,6 +24,10 @@ fn at_25_percent() -> Text {
   file_of([("canary", 500), ("stable", 7500), ("canary", 2000)])
 }
 
+fn at_50_percent() -> Text {
+  file_of([("canary", 500), ("stable", 5000), ("canary", 4500)])
+}
+
 fn with_tool(scene: fn()) {
   live = at_5_percent()
   files: [(Str, [u8])] = [("live", live), ("short", "bucket,version\n0,a\n"), ("empty", "")]
@@ -133,6 +137,17 @@ test "a refusal is explained, and writes nothing" with scenarios {
       3,
       `the assignment may not have been saved: "no/new": no such file or folder`,
     )
+  })
+}
+
+test "a stale previous file doesn't undo a later change" with scenarios {
+  with_tool(() => {
+    expect run_command("--out first stable=95 canary=5").exit_code == 0
+    expect run_command("--previous first --out live stable=50 canary=50").exit_code == 0
+
+    ran = run_command("--previous first --out live stable=95 canary=5")
+    expect ran.exit_code == 2 and ran.stdout == "" and ran.stderr.contains("--overwrite")
+    expect read_file("live") == at_50_percent()
   })
 }
 
