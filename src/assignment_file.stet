@@ -68,6 +68,11 @@ pub spec fn has_valid_names(owners: [Text]) -> Bool {
   every owner in owners { weights.is_version_name(owner) }
 }
 
+// True if `text` is a sound file of these owners, however it's laid out.
+pub spec fn holds(text: [u8], owners: [Text]) -> Bool {
+  is_csv(text) and spells(text, owners) and has_valid_names(owners)
+}
+
 pub fn encode(owners: Assignment) -> Text {
   claim is_csv(result) and spells(result, owners)
 

@@ -59,6 +59,16 @@ fn plan(wanted: [Weight], previous: Assignment?, existing: [u8]?) -> Change {
       and result.summary == report.describe(previous, owners)
   }
 
+  // No bucket in --out changes owner unless the report is that of the real change.
+  claim if succeeds and existing is some(bytes) {
+    every live: Assignment {
+      if assignment_file.holds(bytes, live) {
+        saved = assignment_file.decode(result.contents)
+        saved == live or result.summary == report.describe(live, saved)
+      }
+    }
+  }
+
   // A first assignment never replaces a different one, and nothing else stops a possible request.
   spec must_match = previous is none and existing is some(bytes) and bytes.size > 0
   claim if succeeds and must_match { existing == result.contents.bytes }

@@ -98,6 +98,49 @@ test "each step of a rollout saves and prints what its weights call for" (steps:
   })
 }
 
+// There are few files and weights, so that runs often meet each other's results.
+type FileName = live | backup | preview
+type Share = Int where 0 <= it <= 2
+data Run { previous: FileName?, out: FileName, canary: Share, stable: Share }
+type Runs = List<Run> where it.size <= 3
+
+// A line such as "7 a -> b" for each bucket that a report names.
+fn named_moves(printed: Str) -> Set<Text> {
+  var moves = Set<Text>()
+  for line in printed.lines() {
+    [range, from, "->", to] = line.words().list() else continue
+    ends = range.split('-').map(end => end.to_int() else panic("a bucket is a number"))
+    for bucket in ends[0]..=ends[ends.size - 1] { moves.add("{bucket} {from} -> {to}") }
+  }
+
+  moves
+}
+
+test "whichever files a run is given, no bucket changes owner unreported" (runs: Runs)
+    with scenarios {
+  set_time_limit(120s)
+  with_tool(() => {
+    scenarios.write_file("backup", at_25_percent())
+    for run in runs {
+      var command = "-o {run.out.name} canary={run.canary} stable={run.stable}"
+      if run.previous is some(file) { command.add(" -p {file.name}") }
+
+      files = FileName.all.map(file => read_file(file.name))
+      before = if files[Int(run.out)] is none { List<Text>() } else { saved_owners(run.out.name) }
+      ran = run_command(command)
+      for file in FileName.all {
+        if ran.exit_code != 0 or file != run.out { expect read_file(file.name) == files[Int(file)] }
+      }
+
+      if before.is_empty() { continue }
+      named = named_moves(ran.stdout)
+      for bucket, owner in saved_owners(run.out.name) {
+        expect owner == before[bucket] or named.has("{bucket} {before[bucket]} -> {owner}")
+      }
+    }
+  })
+}
+
 fn expect_refusal(arguments: Str, exit_code: u8, message: Str) {
   expect run_command(arguments) == CommandResult { exit_code, stderr: "buckets: {message}\n" }
   expect read_file("live") == at_5_percent() and read_file("new") is none
