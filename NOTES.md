@@ -7,9 +7,6 @@
   other way.
 - **Should a tie favor the version that already has the bucket?** That would sometimes save a move.
   But the same weights have to give the same result, so the counts depend on the weights alone.
-- **Should `--out` be replaced if it holds a different assignment from `--previous`?** It is, so that
-  a preview can be run again. But with a stale `--previous`, the report can say that nothing moved
-  while thousands of live buckets do. The alternative is to refuse unless a flag allows it.
 - **Should going back to earlier weights restore the earlier buckets?** It restores the counts, but
   no history is kept. Taking v2 from 5% to 25% and back leaves it with none of its first 500 buckets.
 - **Should a previous file have to end with a line break?** CSV doesn't need one, so it doesn't. But
@@ -29,11 +26,12 @@
 5. The order in which the weights are listed makes no difference.
 6. The report names exactly the buckets that moved from `--previous`, and its counts and total are
    the real ones.
-7. A refused request or a crash never damages an assignment file.
+7. A refused run changes no file and makes none, and a crash never damages an assignment file.
 8. Weights are used in exactly the ratios that were written.
 9. A saved file reads back as the same owners, and a file is read only if it has exactly one row for
    each bucket.
 10. Versions of the same weight are never more than one bucket apart.
+11. Without `--overwrite`, no bucket in `--out` changes owner unless the report names that move.
 
 ## Other rules
 - A version's name has no spaces, control characters or `=`, and names are compared byte for byte.
@@ -45,8 +43,10 @@
 - A weight has no sign, exponent or percent sign.
 - The previous file may have its rows in any order, blank lines, CR LF and a byte-order mark. One
   that is missing or has a bad row is refused, and is never treated as a fresh start.
-- Without `--previous`, `--out` has to be new, empty or the same as what would be written. With it,
-  `--out` is replaced whatever it holds.
+- Without `--previous`, `--out` has to be new, empty or byte for byte what would be written.
+- An `--out` is only empty if it has no bytes. One with just a blank line or the header is in use.
+- An impossible request exits with 1, whatever `--out` holds.
+- A run that goes ahead saves `--out` in the usual layout, even if no bucket changes owner.
 - `--previous` may be a pipe, such as /dev/stdin. It's read once, and other runs don't wait for it.
 - `--out` is a regular file or a link to one, and can't be a pipe or a device.
 - The report leaves out a version that has no buckets either before or after.

@@ -6,7 +6,7 @@ the weights change.
 ## Running it
 Build it with `stet release -o out/buckets`, and put out/ on your PATH.
 
-    buckets [--previous FILE] --out FILE VERSION=WEIGHT...
+    buckets [--previous FILE [--overwrite]] --out FILE VERSION=WEIGHT...
 
 Start a rollout, and then widen it:
 
@@ -27,9 +27,18 @@ Start a rollout, and then widen it:
     7999-9998 stable -> canary
     9999 stable -> probe
 
-To look at a change before it goes live, give `--out` another file. Moves are always counted from
-`--previous`, whatever `--out` held, so make sure that it names what is live. To be able to undo a
-change exactly, keep a copy of the file.
+To look at a change before it goes live, give `--out` another file. To be able to undo a change
+exactly, keep a copy of the file.
+
+Moves are always counted from `--previous`. So a change is refused unless `--out` is missing or
+empty, holds the same assignment as `--previous`, or already holds the new one, as when a run is
+repeated. Only each bucket's owner counts, and not the order of rows, quoting, blank lines, line ends
+or a byte-order mark. If several runs start from one copy of the live file and would each change it
+differently, just one succeeds.
+
+To redo a preview, or repair a damaged file from a copy, add `--overwrite`. It replaces `--out`
+whatever it holds, so the report may not be what happened to that file. Without `--previous` it has
+no effect.
 
 - **Weights** are exact decimals of any size, and only their ratios matter. A version that you leave
   out gets nothing, as if its weight were 0.
@@ -43,7 +52,7 @@ change exactly, keep a copy of the file.
 | Exit code | Meaning |
 |-|-|
 | 1 | The request is impossible: a version is listed twice, no weight is positive, or more than 10,000 are. |
-| 2 | An argument or the previous file is wrong, or `--out` would replace a file and there's no `--previous`. |
+| 2 | An argument or the previous file is wrong, or `--out` holds something that this run may not replace. |
 | 3 | The file may not have been saved. |
 | 4 | The file was saved, but the report couldn't be printed. |
 
@@ -81,11 +90,16 @@ of Stet's own libraries, such as those for big numbers and CSV.
   that's cut short inside its very last name still meets that.
 - The text that's made for saving reads back as exactly the owners that were allocated.
 - Without a previous assignment, a request is refused if what `--out` was found to hold is neither
-  empty nor the same text.
+  empty nor the same text, even with `--overwrite`.
+- With one, a possible request goes ahead just if `--overwrite` is given, or `--out` was found to be
+  missing, empty, or a sound file of the previous assignment or the new one.
+- Impossible weights are refused as impossible, whatever `--out` was found to hold.
 
 **The report**
 - It describes the same assignment as the text that's made for saving, and is only printed after a
   save has succeeded.
+- Without `--overwrite`, if `--out` was found to hold an assignment, either no bucket in it changes
+  owner, or the report is that of the change from it.
 - The table's cells have one row, in order of name, for each version that has a bucket before or
   after, with its real counts.
 - The total is the number of buckets that changed owner. The lines below it cover exactly those

@@ -111,9 +111,31 @@ pub fn decode(text: Str) -> Assignment {
   List.filled_by(bucket_count, bucket => found[bucket] else fail Damage.no_owner(bucket))
 }
 
+// Returns none for a damaged assignment, or any other kind of file.
+pub fn try_decode(bytes: [u8]) -> Assignment? {
+  claim terminates
+  claim if result is some(owners) { holds(bytes, owners) }
+  claim every owners: Assignment {
+    if bytes.utf8() is not none and holds(bytes, owners) { result == owners }
+  }
+
+  decode(try bytes.utf8()) catch _ { return none }
+}
+
 pub proof fn a_saved_file_reads_back(owners: Assignment) {
   require has_valid_names(owners)
   claim decode(encode(owners)) == owners
+}
+
+pub proof fn holds_one_assignment(text: [u8], a: Assignment, b: Assignment) {
+  claim if holds(text, a) and holds(text, b) { a == b }
+
+  if holds(text, a) and holds(text, b) {
+    prove every bucket in 0..bucket_count { a[bucket] == b[bucket] } by {
+      prove rows_for(bucket, table_in(text)[1..]) == 1
+      prove any row in table_in(text)[1..] { bucket_in(row) == bucket }
+    }
+  }
 }
 
 fn read_rows(text: Str) -> List<Text?> {

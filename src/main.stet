@@ -1,4 +1,4 @@
-// buckets [--previous FILE] --out FILE VERSION=WEIGHT...
+// buckets [--previous FILE [--overwrite]] --out FILE VERSION=WEIGHT...
 
 import cli
 import io
@@ -12,6 +12,7 @@ data Options {
   weights: List<Text>,  // a weight for each version, as in stable=99.5 canary=0.5
   previous: cli.File?,  // the assignment to move as few buckets from as possible
   out: cli.File,        // where to write the new assignment, which may be the previous file
+  overwrite: Bool,      // with --previous, replace the --out file whatever it holds
 }
 
 Options is cli.Cli {
@@ -47,38 +48,68 @@ spec fn has_valid_names(wanted: [Weight]) -> Bool {
   every weight in wanted { weights.is_version_name(weight.version) }
 }
 
+// The report counts from `previous`, so it wouldn't name the moves from anything else. If the file
+// already holds `owners`, the run is a repeat, and nothing moves.
+fn may_replace(existing: [u8]?, previous: Assignment, owners: Assignment) -> Bool {
+  held = existing else return true
+  held.is_empty()
+    or assignment_file.try_decode(held) is some(live) and (live == previous or live == owners)
+}
+
 // `existing` is what the --out file holds now.
-fn plan(wanted: [Weight], previous: Assignment?, existing: [u8]?) -> Change {
+fn plan(wanted: [Weight], previous: Assignment?, existing: [u8]?, overwrite: Bool) -> Change {
   proved require has_valid_names(wanted)
   claim terminates
 
   // The next run will read just what was allocated, and that's what the report describes.
   claim if succeeds {
     owners = allocation.allocate(wanted, previous)
-    assignment_file.decode(result.contents) == owners
+    assignment_file.holds(result.contents, owners)
       and result.summary == report.describe(previous, owners)
   }
 
   // No bucket in --out changes owner unless the report is that of the real change.
-  claim if succeeds and existing is some(bytes) {
+  claim if succeeds and not overwrite and existing is some(bytes) {
+    saved = allocation.allocate(wanted, previous)
     every live: Assignment {
       if assignment_file.holds(bytes, live) {
-        saved = assignment_file.decode(result.contents)
         saved == live or result.summary == report.describe(live, saved)
       }
     }
   }
 
-  // A first assignment never replaces a different one, and nothing else stops a possible request.
-  spec must_match = previous is none and existing is some(bytes) and bytes.size > 0
-  claim if succeeds and must_match { existing == result.contents.bytes }
-  claim if allocation.is_possible(wanted) and not must_match { succeeds }
+  // A first assignment never replaces a different file, even with --overwrite.
+  spec is_in_use = existing is some(bytes) and bytes.size > 0
+  claim if succeeds and previous is none and is_in_use { existing == result.contents.bytes }
+
+  // Without --overwrite, a change replaces the previous assignment or the new one, and no other
+  // file.
+  claim if previous is some(before) and not overwrite and is_in_use and existing is some(bytes) {
+    if allocation.is_possible(wanted) {
+      owners = allocation.allocate(wanted, previous)
+      succeeds
+        == (bytes.utf8() is not none
+          and (assignment_file.holds(bytes, before) or assignment_file.holds(bytes, owners)))
+    }
+  }
+
+  // Nothing else stops a possible request, and --out never hides that one is impossible.
+  claim if allocation.is_possible(wanted) {
+    if not is_in_use or (previous is not none and overwrite) { succeeds }
+  } else {
+    fails Failure { exit: :impossible, .. }
+  }
 
   owners = allocation.allocate(wanted, previous) catch refusal {
     fail Failure { exit: :impossible, message: "{refusal}" }
   }
 
   contents = assignment_file.encode(owners)
+  prove every other: Assignment {
+    if assignment_file.holds(contents, other) { other == owners }
+  } by {
+    assignment_file.holds_one_assignment(contents, other, owners)
+  }
 
   // Forgetting --previous would otherwise reshuffle live traffic, and report that nothing moved.
   if previous is none
@@ -91,11 +122,18 @@ fn plan(wanted: [Weight], previous: Assignment?, existing: [u8]?) -> Change {
     }
   }
 
+  if previous is some(before) and not overwrite and not may_replace(existing, before, owners) {
+    fail Failure {
+      exit: :bad_input,
+      message: "--out doesn't hold the previous assignment: name what is live in --previous, or add --overwrite to replace it anyway",
+    }
+  }
+
   Change { contents, summary: report.describe(previous, owners) }
 }
 
 // Saves the new assignment, and returns the report.
-fn reassign(wanted: [Weight], previous_path: Path?, out: Path) -> Text {
+fn reassign(wanted: [Weight], previous_path: Path?, out: Path, overwrite: Bool) -> Text {
   proved require has_valid_names(wanted)
 
   // A pipe is read before the turn, since it may be slow, and a turn starts again if another
@@ -110,7 +148,7 @@ fn reassign(wanted: [Weight], previous_path: Path?, out: Path) -> Text {
   // that file, the moves are counted from what is really being replaced.
   io.update(out, existing => {
     if previous_file is some(path) { previous = read_previous(path) }
-    change = plan(wanted, previous, existing)
+    change = plan(wanted, previous, existing, overwrite)
     summary = change.summary
     change.contents.into_bytes()
   }) catch io.Error(e) {
@@ -130,7 +168,7 @@ fn run(options: Options) {
     fail Failure { exit: :bad_input, message: "{e}" }
   }
 
-  summary = reassign(wanted, options.previous?.path(), options.out.path())
+  summary = reassign(wanted, options.previous?.path(), options.out.path(), options.overwrite)
   io.write_stdout(summary) catch e {
     fail Failure {
       exit: :report_lost,

@@ -49,7 +49,7 @@ test "a first assignment can go to a new file, an empty one or an identical one"
 
 test "a change can go to another file, or be made in place" with scenarios {
   with_tool(() => {
-    for out in ["next", "short", "live"] {
+    for out in ["next", "empty", "live"] {
       expect read_file("live") == at_5_percent()
       expect run_command("-p live -o {out} canary=0.25 stable=.75") == CommandResult {
         stdout: "version  before  after\ncanary      500   2500\nstable     9500   7500\n"
@@ -57,6 +57,82 @@ test "a change can go to another file, or be made in place" with scenarios {
       }
 
       expect read_file(out) == at_25_percent()
+    }
+  })
+}
+
+// The same owners as `file`, with the rows reversed and quoted, and every other liberty taken.
+fn laid_out_differently(file: Str) -> Text {
+  rows = file.lines()[1..].reversed().map(row => "\"{row.replace(",", "\",\"")}\"")
+  "\u{feff}bucket,version\r\n\r\n{rows.join("\r\n\r\n")}"
+}
+
+fn expect_change_to_25_percent(options: Str) {
+  expect run_command("{options} -o out canary=25 stable=75") == CommandResult {
+    stdout: "version  before  after\ncanary      500   2500\nstable     9500   7500\n"
+      + "\n2000 of 10000 buckets moved.\n8000-9999 stable -> canary\n",
+  }
+
+  expect read_file("out") == at_25_percent()
+}
+
+test "a change replaces the previous assignment or the new one, however it's laid out"
+    with scenarios {
+  with_tool(() => {
+    scenarios.write_file("untidy", laid_out_differently(at_5_percent()))
+    for file in [at_5_percent(), at_25_percent()] {
+      for contents in [file, laid_out_differently(file)] {
+        for previous in ["live", "untidy"] {
+          scenarios.write_file("out", contents)
+          expect_change_to_25_percent("-p {previous}")
+        }
+      }
+    }
+  })
+}
+
+// None of these is the assignment at 5% or the one at 25%.
+fn other_files() -> List<List<u8>> {
+  texts: List<Text> = [
+    at_50_percent(),
+    file_of([("stable", 9500), ("canary", 500)]),
+    file_of([("canary", 2500), ("stable", 7500)]),
+    at_5_percent().replace("9999,stable\n", "9999,stab"),
+    at_5_percent().replace("\n7,canary\n", "\n"),
+    at_25_percent() + "7,canary\n",
+    "bucket,version\n0,a\n",
+    "bucket,version\n",
+    "\n",
+    "Remember to widen the canary.\n",
+  ]
+
+  texts.map(text => copy text.bytes) + [concat([at_5_percent(), [0xff]])]
+}
+
+test "anything else in --out is only replaced with --overwrite and --previous" with scenarios {
+  set_time_limit(120s)
+  with_tool(() => {
+    for contents in other_files() {
+      scenarios.write_file("out", contents)
+      expect_refusal(
+        "-p live -o out canary=25 stable=75",
+        2,
+        "--out doesn't hold the previous assignment: name what is live in --previous, "
+          + "or add --overwrite to replace it anyway",
+      )
+      expect_refusal(
+        "--overwrite -o out a=1",
+        2,
+        "the --out file already exists: name it in --previous too, or remove it to start again",
+      )
+      expect_refusal(
+        "-p live -o out a=1 a=2",
+        1,
+        `"a" is listed twice: give each version one weight`,
+      )
+      expect scenarios.read_file_bytes("out") == contents
+
+      expect_change_to_25_percent("--overwrite -p live")
     }
   })
 }
@@ -191,6 +267,26 @@ test "a stale previous file doesn't undo a later change" with scenarios {
     ran = run_command("--previous first --out live stable=95 canary=5")
     expect ran.exit_code == 2 and ran.stdout == "" and ran.stderr.contains("--overwrite")
     expect read_file("live") == at_50_percent()
+
+    // The change can still be repeated, from what is live or from the copy.
+    expect run_command("--previous live --out live stable=50 canary=50") == CommandResult {
+      stdout: "version  before  after\ncanary     5000   5000\nstable     5000   5000\n"
+        + "\n0 of 10000 buckets moved.\n",
+    }
+
+    expect run_command("--previous first --out live canary=1 stable=1") == CommandResult {
+      stdout: "version  before  after\ncanary      500   5000\nstable     9500   5000\n"
+        + "\n4500 of 10000 buckets moved.\n5500-9999 stable -> canary\n",
+    }
+
+    expect read_file("live") == at_50_percent()
+    expect run_command("--overwrite --previous first --out live stable=90 canary=10")
+      == CommandResult {
+        stdout: "version  before  after\ncanary      500   1000\nstable     9500   9000\n"
+          + "\n500 of 10000 buckets moved.\n9500-9999 stable -> canary\n",
+      }
+
+    expect read_file("live") == file_of([("canary", 500), ("stable", 9000), ("canary", 500)])
   })
 }
 
@@ -239,4 +335,14 @@ test "two commands at once act as if one ran after the other" (
 ) with scenarios {
   set_time_limit(120s)
   with_tool(() => check_concurrent(first.arguments, second.arguments))
+}
+
+// One after the other, the second is refused, so at once just one may succeed.
+test "of two changes from one copy, one is refused however they overlap" with scenarios {
+  set_time_limit(120s)
+  with_tool(() => {
+    scenarios.write_file("copy", at_5_percent())
+    out = each("live", "new")
+    check_concurrent("-p copy -o {out} canary=25 stable=75", "-p copy -o {out} next=1")
+  })
 }

@@ -21,7 +21,7 @@ feed() {
   tail -n 1 before.csv
 }
 
-change() { timeout 20 "$PROGRAM" -p "$1" -o live.csv stable=75 canary=25 > report; }
+change() { timeout 20 "$PROGRAM" $option -p "$1" -o live.csv stable=75 canary=25 > report 2> error; }
 standard_input() { feed "$1" | change /dev/stdin; }
 
 named_pipe() {
@@ -30,13 +30,27 @@ named_pipe() {
   wait $!
 }
 
+saved() { [ "$code" -eq 0 ] && cmp expected.csv live.csv && diff expected_report report; }
+
+refused() {
+  [ "$code" -eq 2 ] && cmp other.csv live.csv && [ ! -s report ] && grep -q -e --overwrite error
+}
+
 failures=0
-for source in standard_input named_pipe; do
-  for event in nothing edit replace remove another_run; do
-    cp before.csv live.csv
-    rm -f blocked
-    "$source" "$event" && [ ! -e blocked ] && cmp expected.csv live.csv \
-      && diff expected_report report || { echo "failed: $source, $event"; failures=1; }
+for option in '' --overwrite; do
+  for source in standard_input named_pipe; do
+    for event in nothing edit replace remove another_run; do
+      case "$option$event" in
+        edit | replace | another_run) outcome=refused ;;
+        *) outcome=saved ;;
+      esac
+
+      cp before.csv live.csv
+      rm -f blocked
+      code=0
+      "$source" "$event" || code=$?
+      [ ! -e blocked ] && "$outcome" || { echo "not $outcome: $source, $event $option"; failures=1; }
+    done
   done
 done
 

@@ -39,6 +39,21 @@ for n in 1 2 3 4 5 6 7 8; do "$PROGRAM" -p live.csv -o live.csv "v$n=1" > "turn$
 wait
 [ "$(cat turn? | awk '$3 == "->" { print $2 }' | sort -u | wc -l)" -eq 8 ]
 
+# Of eight different changes from one copy, just one is saved, and the others leave nothing behind.
+mkdir race
+cp live.csv race/live.csv
+for n in 1 2 3 4 5 6 7 8; do
+  (
+    code=0
+    "$PROGRAM" -p live.csv -o race/live.csv "w$n=1" > "race$n" 2> error || code=$?
+    echo "$code" > "code$n"
+  ) &
+done
+wait
+[ "$(sort code? | xargs)" = '0 2 2 2 2 2 2 2' ]
+expect_counts race/live.csv "$(cat race? | awk '$3 == "->" { print $4 }') 10000"
+[ "$(ls -A race)" = live.csv ]
+
 # A report that is lost has its own exit code.
 if [ -c /dev/full ]; then
   code=0
