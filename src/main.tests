@@ -290,6 +290,39 @@ test "a stale previous file doesn't undo a later change" with scenarios {
   })
 }
 
+test "a weight that starts with a dash isn't taken for a second --out" with scenarios {
+  with_tool(() => {
+    expect_refusal(
+      "--previous live --out live stable=95 -old=5",
+      2,
+      "--out was given twice (see --help)",
+    )
+    expect read_file("ld=5") is none
+
+    expect run_command("--previous live --out live stable=95 -- -old=5").exit_code == 0
+    expect read_file("live") == file_of([("-old", 500), ("stable", 9500)])
+  })
+}
+
+test "a second --out or --previous is refused, in any form and for any file" with scenarios {
+  with_tool(() => {
+    for (long, short, other) in [("--out", "-o", "-p live"), ("--previous", "-p", "-o new")] {
+      forms = ["{long} ", "{long}=", "{short} ", "{short}"]
+      for first in forms {
+        for second in forms {
+          for file in ["live", "new"] {
+            expect_refusal(
+              "{first}{file} {other} a=1 {second}live",
+              2,
+              "{long} was given twice (see --help)",
+            )
+          }
+        }
+      }
+    }
+  })
+}
+
 // A byte-order mark comes along with `$(cat weights.txt)`, and a zero-width space with a paste.
 test "an invisible character doesn't turn a live version into a new one" with scenarios {
   with_tool(() => {
