@@ -11,8 +11,6 @@
   no history is kept. Taking v2 from 5% to 25% and back leaves it with none of its first 500 buckets.
 - **Should a previous file have to end with a line break?** CSV doesn't need one, so it doesn't. But
   then a file that's cut inside its last name is accepted, and `v1.10` can be read as `v1.1`.
-- **Should a second `--out` or `--previous` be refused?** The last one wins, as in most commands. So
-  without `--`, the weight `-old=5` is taken for `-o ld=5`, and the run saves to that file instead.
 - **Should names be limited to ASCII?** They aren't, so two can still look alike, as with a Latin and
   a Cyrillic `a`, and count as different versions.
 - **Should the report be saved too?** It's only printed, after the save. A run that is killed between
@@ -36,7 +34,7 @@
 ## Other rules
 - A version's name has no spaces, control characters or `=`, and names are compared byte for byte.
   That goes for the previous file too. On the command line, one that starts with a dash goes after
-  `--`.
+  `--`. Before that it's read as an option, so with no other `--out`, `-old=5` means `-o ld=5`.
 - A weight's name also has no invisible character, such as a zero-width space, a byte-order mark or
   the joiner in an emoji, and none that is private or unassigned in Unicode. A previous file may
   have such a name, so that buckets can be moved off it.

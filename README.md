@@ -8,6 +8,9 @@ Build it with `stet release -o out/buckets`, and put out/ on your PATH.
 
     buckets [--previous FILE [--overwrite]] --out FILE VERSION=WEIGHT...
 
+`--previous` and `--out` can each be given only once. A weight that starts with a dash goes after
+`--`.
+
 Start a rollout, and then widen it:
 
     $ buckets --out live.csv stable=95 canary=5

@@ -178,7 +178,8 @@ fn run(options: Options) {
 }
 
 fn main() -> u8 {
-  options = cli.read<Options>("buckets") catch e { return cli.report(e) }
+  // If the last value won, the weight -old=5 would be taken for -o ld=5, and replace --out.
+  options = cli.read<Options>("buckets", reject_repeats: true) catch e { return cli.report(e) }
   run(options) catch failure {
     return io.report(failure.exit.code, "buckets: {failure.message}")
   }
