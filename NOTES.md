@@ -1,20 +1,7 @@
 # Notes
 
 ## Open questions about the spec
-- **The whole part and the minimum can conflict.** With weights 99,998, 1 and 1, the whole part of
-  the first share is 9,999, and the other two need a bucket each. The spec lets the builder choose
-  who gives one up, so the minimum wins. Nobody goes below their whole part unless there is no
-  other way.
-- **Should a tie favor the version that already has the bucket?** That would sometimes save a move.
-  But the same weights have to give the same result, so the counts depend on the weights alone.
-- **Should going back to earlier weights restore the earlier buckets?** It restores the counts, but
-  no history is kept. Taking v2 from 5% to 25% and back leaves it with none of its first 500 buckets.
-- **Should a previous file have to end with a line break?** CSV doesn't need one, so it doesn't. But
-  then a file that's cut inside its last name is accepted, and `v1.10` can be read as `v1.1`.
-- **Should names be limited to ASCII?** They aren't, so two can still look alike, as with a Latin and
-  a Cyrillic `a`, and count as different versions.
-- **Should the report be saved too?** It's only printed, after the save. A run that is killed between
-  the two leaves no record of what moved, and running it again says that nothing did.
+None.
 
 ## Rules that must always hold
 1. Each of the 10,000 buckets has exactly one owner.
@@ -32,15 +19,25 @@
 11. Without `--overwrite`, no bucket in `--out` changes owner unless the report names that move.
 
 ## Other rules
+- The minimum of one bucket wins over the whole part. With weights 99,998, 1 and 1, the first gets
+  9,998 and not 9,999. Nobody goes below their whole part unless there is no other way.
+- Counts depend on the weights alone, so a tie doesn't favor the present owner, even where that would
+  save a move.
+- Going back to earlier weights restores the counts, and not always the buckets. Taking v2 from 5% to
+  25% and back leaves it with none of its first 500.
 - A version's name has no spaces, control characters or `=`, and names are compared byte for byte.
   That goes for the previous file too. On the command line, one that starts with a dash goes after
   `--`. Before that it's read as an option, so with no other `--out`, `-old=5` means `-o ld=5`.
+- Names aren't limited to ASCII, so two may look alike, as with a Latin and a Cyrillic `a`, and
+  count as different versions.
 - A weight's name also has no invisible character, such as a zero-width space, a byte-order mark or
   the joiner in an emoji, and none that is private or unassigned in Unicode. A previous file may
   have such a name, so that buckets can be moved off it.
 - A weight has no sign, exponent or percent sign.
 - The previous file may have its rows in any order, blank lines, CR LF and a byte-order mark. One
   that is missing or has a bad row is refused, and is never treated as a fresh start.
+- A previous file needn't end with a line break. So one that's cut inside its last name is accepted,
+  and `v1.10` can be read as `v1.1`.
 - Without `--previous`, `--out` has to be new, empty or byte for byte what would be written.
 - An `--out` is only empty if it has no bytes. One with just a blank line or the header is in use.
 - An impossible request exits with 1, whatever `--out` holds.
@@ -48,3 +45,5 @@
 - `--previous` may be a pipe, such as /dev/stdin. It's read once, and other runs don't wait for it.
 - `--out` is a regular file or a link to one, and can't be a pipe or a device.
 - The report leaves out a version that has no buckets either before or after.
+- The report is only printed, after the save. A run that is killed between the two leaves no record
+  of what moved, and running it again in place says that nothing did.
