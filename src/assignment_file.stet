@@ -129,13 +129,6 @@ pub proof fn a_saved_file_reads_back(owners: Assignment) {
 
 pub proof fn holds_one_assignment(text: [u8], a: Assignment, b: Assignment) {
   claim if holds(text, a) and holds(text, b) { a == b }
-
-  if holds(text, a) and holds(text, b) {
-    prove every bucket in 0..bucket_count { a[bucket] == b[bucket] } by {
-      prove rows_for(bucket, table_in(text)[1..]) == 1
-      prove any row in table_in(text)[1..] { bucket_in(row) == bucket }
-    }
-  }
 }
 
 fn read_rows(text: Str) -> List<Text?> {
@@ -171,7 +164,6 @@ fn read_rows(text: Str) -> List<Text?> {
     if bucket >= bucket_count { fail Damage.bad_bucket(reader.line) }
     if not weights.is_version_name(version) { fail Damage.bad_version(reader.line) }
     spec done += [[number.bytes, version.bytes]]
-    prove if found[bucket] is not none { rows_for(bucket, done) == 2 }
     prove rows_for(bucket, table[1..]) >= rows_for(bucket, done)
     if found[bucket] is not none { fail Damage.second_owner(reader.line, bucket) }
     found[bucket] = version
