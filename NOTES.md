@@ -39,6 +39,8 @@ None.
 - A previous file needn't end with a line break. So one that's cut inside its last name is accepted,
   and `v1.10` can be read as `v1.1`.
 - Without `--previous`, `--out` has to be new, empty or byte for byte what would be written.
+- With `--previous`, `--out` is read by the rules for a previous file. So a line ends with LF or CR
+  LF, and one that has only spaces is damage.
 - An `--out` is only empty if it has no bytes. One with just a blank line or the header is in use.
 - An impossible request exits with 1, whatever `--out` holds.
 - A run that goes ahead saves `--out` in the usual layout, even if no bucket changes owner.

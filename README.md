@@ -37,7 +37,8 @@ Moves are always counted from `--previous`. So a change is refused unless `--out
 empty, holds the same assignment as `--previous`, or already holds the new one, as when a run is
 repeated. Only each bucket's owner counts, and not the order of rows, quoting, blank lines, line ends
 or a byte-order mark. If several runs start from one copy of the live file and would each change it
-differently, just one succeeds.
+differently, just one succeeds. Other programs don't wait their turn, so an edit by one in the instant
+before a save can still be lost.
 
 To redo a preview, or repair a damaged file from a copy, add `--overwrite`. It replaces `--out`
 whatever it holds, so the report may not be what happened to that file. Without `--previous` it has
@@ -118,7 +119,7 @@ Parsing, allocating and making the file's text and the report never loop forever
   saved and printed, the messages and the exit codes. Generated rollouts go through the whole
   command.
 - That a refusal writes nothing, that a crash or a failing disk leaves the old file or the new one,
-  and that runs on the same file take turns.
+  and that runs on the same file take turns, so that `--out` is checked as the last one left it.
 - That it doesn't panic. Any index or arithmetic that isn't proved safe is checked at run time.
 - Its speed. With 10,000 versions it takes under a second. If one of thousands of weights has 5,000
   digits it can take seconds, and with 100,000, over a minute and a gigabyte.
