@@ -1,7 +1,9 @@
 # Notes
 
 ## Open questions about the spec
-None.
+1. Without `--previous`, the check on `--out` went by bytes, but the history ticket says that it
+   "goes by owners, whether each file is plain or tracked". Should a first assignment with `--track`
+   replace a file that has the same owners in other bytes? For now it does, if no step is lost.
 
 ## Rules that must always hold
 1. Each of the 10,000 buckets has exactly one owner.
@@ -13,21 +15,27 @@ None.
    the real ones.
 7. A refused run changes no file and makes none, and a crash never damages an assignment file.
 8. Weights are used in exactly the ratios that were written.
-9. A saved file reads back as the same owners, and a file is read only if it has exactly one row for
-   each bucket.
+9. A saved file reads back as the same owners and histories, and a file is read only if it has
+   exactly one row for each bucket.
 10. Versions of the same weight are never more than one bucket apart.
 11. Without `--overwrite`, no bucket in `--out` changes owner unless the report names that move.
+12. In a tracked file, changing the weights and then changing them straight back gives every bucket
+    the owner that it had before.
+13. The log shows exactly the moves that each step made.
+14. Without `--overwrite`, no step that `--out` records is lost or altered.
+15. History never changes the counts, or makes more buckets move than they require.
 
 ## Other rules
 - The minimum of one bucket wins over the whole part. With weights 99,998, 1 and 1, the first gets
   9,998 and not 9,999. Nobody goes below their whole part unless there is no other way.
 - Counts depend on the weights alone, so a tie doesn't favor the present owner, even where that would
   save a move.
-- Going back to earlier weights restores the counts, and not always the buckets. Taking v2 from 5% to
-  25% and back leaves it with none of its first 500.
+- In a plain file, going back to earlier weights restores the counts, and not always the buckets.
+  Taking v2 from 5% to 25% and back leaves it with none of its first 500.
 - A version's name has no spaces, control characters or `=`, and names are compared byte for byte.
-  That goes for the previous file too. On the command line, one that starts with a dash goes after
-  `--`. Before that it's read as an option, so with no other `--out`, `-old=5` means `-o ld=5`.
+  That goes for the previous file and its histories too. On the command line, one that starts with a
+  dash goes after `--`. Before that it's read as an option, so with no other `--out`, `-old=5` means
+  `-o ld=5`.
 - Names aren't limited to ASCII, so two may look alike, as with a Latin and a Cyrillic `a`, and
   count as different versions.
 - A weight's name also has no invisible character, such as a zero-width space, a byte-order mark or
@@ -37,8 +45,13 @@ None.
 - The previous file may have its rows in any order, blank lines, CR LF and a byte-order mark. One
   that is missing or has a bad row is refused, and is never treated as a fresh start.
 - A previous file needn't end with a line break. So one that's cut inside its last name is accepted,
-  and `v1.10` can be read as `v1.1`.
-- Without `--previous`, `--out` has to be new, empty or byte for byte what would be written.
+  and `v1.10` can be read as `v1.1`. So is a tracked one whose last history is cut to a sound one.
+- A step is written in plain digits, and like a bucket's number, may be read with leading zeros.
+- Without `--previous`, `--out` has to be new, empty or byte for byte what would be written. With
+  `--track`, it may also be any sound file of the same owners that has no step after the first.
+- A plain `--out` records no step, so only its owners count. A tracked one is never made plain
+  without `--overwrite`, even if it has just one step.
+- A step in `--out` is altered if the new file has any other moves under its number, even extra ones.
 - With `--previous`, `--out` is read by the rules for a previous file. So a line ends with LF or CR
   LF, and one that has only spaces is damage.
 - An `--out` is only empty if it has no bytes. One with just a blank line or the header is in use.
@@ -48,4 +61,5 @@ None.
 - `--out` is a regular file or a link to one, and can't be a pipe or a device.
 - The report leaves out a version that has no buckets either before or after.
 - The report is only printed, after the save. A run that is killed between the two leaves no record
-  of what moved, and running it again in place says that nothing did.
+  of what moved, unless the file is tracked, and running it again in place says that nothing did.
+- `--log` may read a pipe, and exits with 4 if the log can't be printed. `--help` wins over it.
