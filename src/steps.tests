@@ -1,0 +1,43 @@
+// Each letter is the owner of one bucket.
+fn owners_of(letters: Str) -> List<Text> { letters.char_list().map(letter => "{letter}") }
+
+fn histories_of(rollout: [Str]) -> List<History> {
+  var histories = start(owners_of(rollout[0]))
+  for at in 1..rollout.size {
+    histories = add_step(histories, owners_of(rollout[at - 1]), owners_of(rollout[at]))
+  }
+
+  histories
+}
+
+fn cells_of(rollout: [Str]) -> Text {
+  histories_of(rollout).map(entries => history.encode(entries)).join(",")
+}
+
+test "a step is added only to the buckets that it moves" {
+  expect cells_of(["aab"]) == "1=a,1=a,1=b"
+  expect cells_of(["aab", "abb", "abc", "aac"]) == "1=a,1=a 2=b 4=a,1=b 3=c"
+}
+
+test "a change that moves nothing takes no step" {
+  expect cells_of(["ab", "ab", "bb", "bb", "ba"]) == "1=a 2=b,1=b 3=a"
+}
+
+test "a step that is in no history is found, however high the last one is" {
+  histories = histories_of(["aaa", "baa", "bba", "bbb"])
+  expect missing_step(histories) is none and missing_step(histories[..2]) is none
+  expect missing_step(histories[1..]) == 2
+  expect missing_step([histories[0], histories[2]]) == 3
+  expect missing_step(histories + [history.decode("1=a {Int.max_value()}=b", "b")]) == 5
+}
+
+type Version = a | b | c
+
+test "every step can be looked up afterward" (first: [Version; 3], later: List<[Version; 3]>) {
+  rollout = ([first] + later).map(owners => owners.map(version => version.name).join(""))
+  histories = histories_of(rollout.map(letters => letters[..]))
+  var changes = copy rollout
+  changes.dedup()
+  expect last_step(histories) == changes.size and missing_step(histories) is none
+  for at, letters in changes { expect owners_at(histories, at + 1) == owners_of(letters) }
+}
