@@ -1,10 +1,11 @@
-// buckets [--previous FILE [--overwrite]] --out FILE VERSION=WEIGHT...
+// buckets [--track] [--previous FILE [--overwrite]] --out FILE VERSION=WEIGHT...
 
 import cli
 import io
 import ./allocation { Assignment, Weight }
 import ./assignment_file
 import ./report
+import ./state { State }
 import ./weights
 
 // Divides 10,000 traffic buckets among versions by weight, and says which buckets moved.
@@ -13,6 +14,7 @@ data Options {
   previous: cli.File?,  // the assignment to move as few buckets from as possible
   out: cli.File,        // where to write the new assignment, which may be the previous file
   overwrite: Bool,      // with --previous, replace the --out file whatever it holds
+  track: Bool,          // save each bucket's history too, so that it can go back to a past owner
 }
 
 Options is cli.Cli {
@@ -28,7 +30,7 @@ table Exit     | code: u8 {
 
 type Failure { exit: Exit, message: LogLine }
 
-fn read_previous(path: Path) -> Assignment {
+fn read_previous(path: Path) -> State {
   text = io.read_text(path) catch e { fail Failure { exit: :bad_input, message: "{e}" } }
   assignment_file.decode(text) catch damage {
     fail Failure { exit: :bad_input, message: "the previous assignment is damaged: {damage}" }
@@ -44,36 +46,39 @@ fn is_pipe(path: Path) -> Bool {
 // What to save, and what to print once it's saved.
 data Change { contents: Text, summary: Text }
 
-spec fn has_valid_names(wanted: [Weight]) -> Bool {
-  every weight in wanted { weights.is_version_name(weight.version) }
-}
-
 // The report counts from `previous`, so it wouldn't name the moves from anything else. If the file
 // already holds `owners`, the run is a repeat, and nothing moves.
 fn may_replace(existing: [u8]?, previous: Assignment, owners: Assignment) -> Bool {
   held = existing else return true
   held.is_empty()
-    or assignment_file.try_decode(held) is some(live) and (live == previous or live == owners)
+    or assignment_file.try_decode(held) is some(live)
+      and (live.owners == previous or live.owners == owners)
 }
 
 // `existing` is what the --out file holds now.
-fn plan(wanted: [Weight], previous: Assignment?, existing: [u8]?, overwrite: Bool) -> Change {
-  proved require has_valid_names(wanted)
+fn plan(
+  wanted: [Weight],
+  previous: State?,
+  existing: [u8]?,
+  overwrite: Bool,
+  track: Bool,
+) -> Change {
+  proved require state.has_valid_weights(wanted)
   claim terminates
 
   // The next run will read just what was allocated, and that's what the report describes.
   claim if succeeds {
-    owners = allocation.allocate(wanted, previous)
-    assignment_file.holds(result.contents, owners)
-      and result.summary == report.describe(previous, owners)
+    saved = state.next(wanted, previous, track)
+    assignment_file.holds(result.contents, saved)
+      and result.summary == report.describe(previous?.owners, saved.owners)
   }
 
   // No bucket in --out changes owner unless the report is that of the real change.
   claim if succeeds and not overwrite and existing is some(bytes) {
-    saved = allocation.allocate(wanted, previous)
-    every live: Assignment {
+    saved = state.next(wanted, previous, track)
+    every live: State {
       if assignment_file.holds(bytes, live) {
-        saved == live or result.summary == report.describe(live, saved)
+        saved.owners == live.owners or result.summary == report.describe(live.owners, saved.owners)
       }
     }
   }
@@ -86,10 +91,10 @@ fn plan(wanted: [Weight], previous: Assignment?, existing: [u8]?, overwrite: Boo
   // file.
   claim if previous is some(before) and not overwrite and is_in_use and existing is some(bytes) {
     if allocation.is_possible(wanted) {
-      owners = allocation.allocate(wanted, previous)
+      saved = state.next(wanted, previous, track)
       succeeds
-        == (bytes.utf8() is not none
-          and (assignment_file.holds(bytes, before) or assignment_file.holds(bytes, owners)))
+        == (assignment_file.try_decode(bytes) is some(live)
+          and (live.owners == before.owners or live.owners == saved.owners))
     }
   }
 
@@ -100,15 +105,15 @@ fn plan(wanted: [Weight], previous: Assignment?, existing: [u8]?, overwrite: Boo
     fails Failure { exit: :impossible, .. }
   }
 
-  owners = allocation.allocate(wanted, previous) catch refusal {
+  saved = state.next(wanted, previous, track) catch refusal {
     fail Failure { exit: :impossible, message: "{refusal}" }
   }
 
-  contents = assignment_file.encode(owners)
-  prove every other: Assignment {
-    if assignment_file.holds(contents, other) { other == owners }
+  contents = assignment_file.encode(saved)
+  prove every other: State {
+    if assignment_file.holds(contents, other) { other == saved }
   } by {
-    assignment_file.holds_one_assignment(contents, other, owners)
+    assignment_file.holds_one_state(contents, other, saved)
   }
 
   // Forgetting --previous would otherwise reshuffle live traffic, and report that nothing moved.
@@ -122,23 +127,31 @@ fn plan(wanted: [Weight], previous: Assignment?, existing: [u8]?, overwrite: Boo
     }
   }
 
-  if previous is some(before) and not overwrite and not may_replace(existing, before, owners) {
+  if previous is some(before)
+      and not overwrite
+      and not may_replace(existing, before.owners, saved.owners) {
     fail Failure {
       exit: :bad_input,
       message: "--out doesn't hold the previous assignment: name what is live in --previous, or add --overwrite to replace it anyway",
     }
   }
 
-  Change { contents, summary: report.describe(previous, owners) }
+  Change { contents, summary: report.describe(previous?.owners, saved.owners) }
 }
 
 // Saves the new assignment, and returns the report.
-fn reassign(wanted: [Weight], previous_path: Path?, out: Path, overwrite: Bool) -> Text {
-  proved require has_valid_names(wanted)
+fn reassign(
+  wanted: [Weight],
+  previous_path: Path?,
+  out: Path,
+  overwrite: Bool,
+  track: Bool,
+) -> Text {
+  proved require state.has_valid_weights(wanted)
 
   // A pipe is read before the turn, since it may be slow, and a turn starts again if another
   // program changes the file.
-  var previous: Assignment? = none, previous_file = previous_path, summary = ""
+  var previous: State? = none, previous_file = previous_path, summary = ""
   if previous_path is some(path) and is_pipe(path) {
     previous = read_previous(path)
     previous_file = none
@@ -148,7 +161,7 @@ fn reassign(wanted: [Weight], previous_path: Path?, out: Path, overwrite: Bool) 
   // that file, the moves are counted from what is really being replaced.
   io.update(out, existing => {
     if previous_file is some(path) { previous = read_previous(path) }
-    change = plan(wanted, previous, existing, overwrite)
+    change = plan(wanted, previous, existing, overwrite, track)
     summary = change.summary
     change.contents.into_bytes()
   }) catch io.Error(e) {
@@ -168,7 +181,8 @@ fn run(options: Options) {
     fail Failure { exit: :bad_input, message: "{e}" }
   }
 
-  summary = reassign(wanted, options.previous?.path(), options.out.path(), options.overwrite)
+  summary =
+    reassign(wanted, options.previous?.path(), options.out.path(), options.overwrite, options.track)
   io.write_stdout(summary) catch e {
     fail Failure {
       exit: :report_lost,

@@ -379,3 +379,50 @@ test "of two changes from one copy, one is refused however they overlap" with sc
     check_concurrent("-p copy -o {out} canary=25 stable=75", "-p copy -o {out} next=1")
   })
 }
+
+// The tracked file that gives each history in turn to a run of buckets.
+fn tracked_file_of(runs: [(Str, Size)]) -> Text {
+  cells = runs.map(((history, _)) => "{history.cut_last('=').1 else ""},{history}")
+  file_of(List.filled_by(runs.size, at => (cells[at][..], runs[at].1)))
+    .replace("bucket,version", "bucket,version,history")
+}
+
+fn tracked_at_5_percent() -> Text { tracked_file_of([("1=canary", 500), ("1=stable", 9500)]) }
+
+fn tracked_at_25_percent() -> Text {
+  tracked_file_of([("1=canary", 500), ("1=stable", 7500), ("1=stable 2=canary", 2000)])
+}
+
+test "tracking starts from a first assignment or a plain file, and then carries on" with scenarios {
+  with_tool(() => {
+    expect run_command("--track -o new stable=95 canary=5").exit_code == 0
+    expect read_file("new") == tracked_at_5_percent()
+    expect run_command("--track -p live -o same stable=95 canary=5").exit_code == 0
+    expect read_file("same") == tracked_at_5_percent()
+
+    for options in ["--track -p live -o live", "-p new -o new", "--track -p same -o same"] {
+      expect run_command("{options} stable=75 canary=25").stdout
+        .ends_with("\n2000 of 10000 buckets moved.\n8000-9999 stable -> canary\n")
+    }
+
+    for file in ["live", "new", "same"] { expect read_file(file) == tracked_at_25_percent() }
+
+    expect run_command("-p live -o live stable=3 canary=1").exit_code == 0
+    expect read_file("live") == tracked_at_25_percent()
+  })
+}
+
+test "a damaged history is explained, and writes nothing" with scenarios {
+  with_tool(() => {
+    for (history, message) in [
+      (
+        "1=a  2=b",
+        "the history of bucket 9999 has to be entries such as 1=stable, one space apart",
+      ),
+      ("1=a 3=b", "step 2 is in no bucket's history"),
+    ] {
+      scenarios.write_file("damaged", tracked_file_of([("1=a", 9999), (history, 1)]))
+      expect_refusal("-p damaged -o new a=1", 2, "the previous assignment is damaged: {message}")
+    }
+  })
+}

@@ -1,39 +1,35 @@
 part of assignment_file
 
-// True if `found` has the owner from each of `rows` and no others, and no bucket had two rows.
-spec fn is_read_from(found: [Text?], rows: [List<List<u8>>]) -> Bool {
+// True if `found` has the cells from each of `rows` and no others, and no bucket had two rows.
+spec fn is_read_from(found: [Row?], rows: [List<List<u8>>], is_tracked: Bool) -> Bool {
   found.size == bucket_count
     and (every row in rows {
       bucket_in(row) is some(bucket)
         and 0 <= bucket < found.size
-        and found[bucket] is some(owner)
-        and row[1] == owner
+        and found[bucket] is some(cells)
+        and row[1] == cells.version
+        and if is_tracked { row.size == 3 and row[2] == cells.history } else { row.size == 2 }
     })
     and (every bucket, slot in found { rows_for(bucket, rows) == Int(slot is not none) })
     and every slot in found {
-      if slot is some(owner) { weights.is_version_name(owner) }
+      if slot is some(cells) { weights.is_version_name(cells.version) }
     }
 }
 
 // The cells that `encode` gives to the CSV writer.
-spec fn table_for(owners: Assignment) -> List<List<Text>> {
-  header: List<Text> = ["bucket", "version"]
-  [header] + range_list(0, bucket_count).map(bucket => row_for(bucket, owners))
+spec fn table_for(saved: State) -> List<List<Text>> {
+  [header(saved.is_tracked())] + range_list(0, bucket_count).map(bucket => row_for(bucket, saved))
 }
 
-spec fn row_for(bucket: Int, owners: Assignment) -> List<Text> {
-  if 0 <= bucket < bucket_count { ["{bucket}", owners[bucket]] } else { [] }
-}
+proof fn written_table_holds(text: [u8], saved: State) {
+  require csv.is_written_table(text, table_for(saved), ',', false)
+  claim holds(text, saved)
 
-proof fn written_table_spells(text: [u8], owners: Assignment) {
-  require csv.is_written_table(text, table_for(owners), ',', false)
-  claim is_csv(text) and spells(text, owners)
-
-  csv.written_table_reads_back(text, table_for(owners), ',', false)
+  csv.written_table_reads_back(text, table_for(saved), ',', false)
   rows = table_in(text)[1..]
-  prove every bucket, row in rows { bucket_in(row) == bucket and row[1] == owners[bucket] } by {
+  prove every bucket, row in rows { bucket_in(row) == bucket and is_row_of(row, saved) } by {
     number_reads_back(bucket, 0)
-    prove table_for(owners)[bucket + 1] == row_for(bucket, owners)
+    prove table_for(saved)[bucket + 1] == row_for(bucket, saved)
   }
 
   prove every bucket in 0..bucket_count { rows_for(bucket, rows) == 1 } by {

@@ -1,0 +1,50 @@
+// What an assignment file holds, and what a run makes of it.
+
+import ./allocation { Assignment, Weight }
+import ./history { History }
+import ./steps
+import ./weights
+
+// Only a tracked file has histories.
+pub type State { pub readonly owners: Assignment, pub readonly histories: List<History>? }
+  claim has_valid_names(@owners)
+  claim if @histories is some(histories) { steps.lead_to(histories, @owners) }
+
+pub spec fn has_valid_names(owners: [Text]) -> Bool {
+  every owner in owners { weights.is_version_name(owner) }
+}
+
+pub spec fn has_valid_weights(wanted: [Weight]) -> Bool {
+  every weight in wanted { weights.is_version_name(weight.version) }
+}
+
+pub fn State.plain(take owners: Assignment) -> State {
+  proved require has_valid_names(owners)
+
+  State { owners, histories: none }
+}
+
+pub fn State.tracked(take owners: Assignment, take histories: List<History>) -> State {
+  proved require has_valid_names(owners) and steps.lead_to(histories, owners)
+
+  State { owners, histories }
+}
+
+pub fn State.is_tracked(self) -> Bool { @histories is not none }
+
+// A plain file has just step 1.
+pub fn State.all_histories(self) -> List<History> { @histories else steps.start(@owners) }
+
+// The state after a run with these weights.
+pub fn next(wanted: [Weight], previous: State?, track: Bool) -> State {
+  proved require has_valid_weights(wanted)
+
+  owners = allocation.allocate(wanted, previous?.owners)
+  if previous is some(before) and (track or before.is_tracked()) {
+    State.tracked(owners, steps.add_step(before.all_histories(), before.owners, owners))
+  } else if track {
+    State.tracked(owners, steps.start(owners))
+  } else {
+    State.plain(owners)
+  }
+}
