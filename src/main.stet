@@ -46,13 +46,30 @@ fn is_pipe(path: Path) -> Bool {
 // What to save, and what to print once it's saved.
 data Change { contents: Text, summary: Text }
 
-// The report counts from `previous`, so it wouldn't name the moves from anything else. If the file
-// already holds `owners`, the run is a repeat, and nothing moves.
-fn may_replace(existing: [u8]?, previous: Assignment, owners: Assignment) -> Bool {
-  held = existing else return true
-  held.is_empty()
-    or assignment_file.try_decode(held) is some(live)
-      and (live.owners == previous or live.owners == owners)
+// Why --out can't be replaced.
+table Conflict   | message: LogLine {
+  already_exists | "the --out file already exists: name it in --previous too, or remove it to start again"
+  not_previous   | "--out doesn't hold the previous assignment: name what is live in --previous, or add --overwrite to replace it anyway"
+  loses_steps    | "--out has steps that this run would drop or alter: name it in --previous, or give --overwrite with --previous to replace it anyway"
+}
+
+// `held` is what --out holds, and `saved` is what would take its place.
+fn find_conflict(held: [u8], previous: State?, saved: State) -> Conflict? {
+  found = assignment_file.try_decode(held)
+  if previous is some(before) {
+    // The report counts from `previous`, so it wouldn't name the moves from anything else. If the
+    // file already has the new owners, the run is a repeat, and nothing moves.
+    live = found else return :not_previous
+    if live.owners != before.owners and live.owners != saved.owners { return :not_previous }
+    if not saved.keeps_steps_of(live) { return :loses_steps }
+  } else {
+    // Forgetting --previous would otherwise reshuffle live traffic, and report that nothing moved.
+    live = found else return :already_exists
+    if not saved.keeps_steps_of(live) { return :loses_steps }
+    if not saved.is_tracked() or live.owners != saved.owners { return :already_exists }
+  }
+
+  none
 }
 
 // `existing` is what the --out file holds now.
@@ -83,18 +100,42 @@ fn plan(
     }
   }
 
-  // A first assignment never replaces a different file, even with --overwrite.
-  spec is_in_use = existing is some(bytes) and bytes.size > 0
-  claim if succeeds and previous is none and is_in_use { existing == result.contents.bytes }
+  // No step that --out records is lost or altered, unless --overwrite comes with --previous.
+  claim if succeeds and (not overwrite or previous is none) and existing is some(bytes) {
+    saved = state.next(wanted, previous, track)
+    every live: State {
+      if bytes.utf8() is not none and assignment_file.holds(bytes, live) {
+        saved.keeps_steps_of(live)
+      }
+    }
+  }
 
-  // Without --overwrite, a change replaces the previous assignment or the new one, and no other
-  // file.
+  // A first assignment never replaces a different file, even with --overwrite. With --track, a file
+  // is the same if it has the same owners and no other steps.
+  spec is_in_use = existing is some(bytes) and bytes.size > 0
+  claim if succeeds and previous is none and is_in_use and not track {
+    existing == result.contents.bytes
+  }
+
+  claim if previous is none and track and is_in_use and existing is some(bytes) {
+    if allocation.is_possible(wanted) {
+      saved = state.next(wanted, previous, track)
+      succeeds
+        == (assignment_file.try_decode(bytes) is some(live)
+          and live.owners == saved.owners
+          and saved.keeps_steps_of(live))
+    }
+  }
+
+  // Without --overwrite, a change replaces the previous assignment or the new one if it keeps that
+  // file's steps, and no other file.
   claim if previous is some(before) and not overwrite and is_in_use and existing is some(bytes) {
     if allocation.is_possible(wanted) {
       saved = state.next(wanted, previous, track)
       succeeds
         == (assignment_file.try_decode(bytes) is some(live)
-          and (live.owners == before.owners or live.owners == saved.owners))
+          and (live.owners == before.owners or live.owners == saved.owners)
+          and saved.keeps_steps_of(live))
     }
   }
 
@@ -116,24 +157,12 @@ fn plan(
     assignment_file.holds_one_state(contents, other, saved)
   }
 
-  // Forgetting --previous would otherwise reshuffle live traffic, and report that nothing moved.
-  if previous is none
+  if (previous is none or not overwrite)
       and existing is some(held)
       and not held.is_empty()
-      and held != contents.bytes {
-    fail Failure {
-      exit: :bad_input,
-      message: "the --out file already exists: name it in --previous too, or remove it to start again",
-    }
-  }
-
-  if previous is some(before)
-      and not overwrite
-      and not may_replace(existing, before.owners, saved.owners) {
-    fail Failure {
-      exit: :bad_input,
-      message: "--out doesn't hold the previous assignment: name what is live in --previous, or add --overwrite to replace it anyway",
-    }
+      and held != contents.bytes
+      and find_conflict(held, previous, saved) is some(conflict) {
+    fail Failure { exit: :bad_input, message: conflict.message }
   }
 
   Change { contents, summary: report.describe(previous?.owners, saved.owners) }

@@ -64,7 +64,7 @@ test "a change can go to another file, or be made in place" with scenarios {
 // The same owners as `file`, with the rows reversed and quoted, and every other liberty taken.
 fn laid_out_differently(file: Str) -> Text {
   rows = file.lines()[1..].reversed().map(row => "\"{row.replace(",", "\",\"")}\"")
-  "\u{feff}bucket,version\r\n\r\n{rows.join("\r\n\r\n")}"
+  "\u{feff}{file.lines()[0]}\r\n\r\n{rows.join("\r\n\r\n")}"
 }
 
 fn expect_change_to_25_percent(options: Str) {
@@ -424,5 +424,102 @@ test "a damaged history is explained, and writes nothing" with scenarios {
       scenarios.write_file("damaged", tracked_file_of([("1=a", 9999), (history, 1)]))
       expect_refusal("-p damaged -o new a=1", 2, "the previous assignment is damaged: {message}")
     }
+  })
+}
+
+const loses_steps = "--out has steps that this run would drop or alter: name it in --previous, "
+  + "or give --overwrite with --previous to replace it anyway"
+
+test "a run that would drop or alter a step of --out needs --overwrite and --previous"
+    with scenarios {
+  set_time_limit(120s)
+  with_tool(() => {
+    there_and_back =
+      tracked_file_of([("1=canary", 500), ("1=stable", 7500), ("1=stable 2=canary 3=stable", 2000)])
+    scenarios.write_file("copy", tracked_at_5_percent())
+    for (contents, options, result) in [
+      (tracked_at_5_percent(), "-p live", at_25_percent()),
+      (tracked_at_25_percent(), "-p live", at_25_percent()),
+      (there_and_back, "--track -p live", tracked_at_25_percent()),
+      (there_and_back, "-p copy", tracked_at_25_percent()),
+      (
+        tracked_at_25_percent().replace("1=stable 2=", "1=old 2="),
+        "-p copy",
+        tracked_at_25_percent(),
+      ),
+    ] {
+      scenarios.write_file("out", contents)
+      expect_refusal("{options} -o out canary=25 stable=75", 2, loses_steps)
+      expect_refusal("--overwrite -o out canary=5 stable=95", 2, loses_steps)
+      expect_refusal("--overwrite --track -o out a=1", 2, loses_steps)
+      expect read_file("out") == contents
+
+      expect run_command("--overwrite {options} -o out canary=25 stable=75").exit_code == 0
+      expect read_file("out") == result
+    }
+  })
+}
+
+test "a tracked change replaces the previous owners or the new ones, if it keeps their steps"
+    with scenarios {
+  set_time_limit(120s)
+  with_tool(() => {
+    scenarios.write_file("copy", tracked_at_5_percent())
+    for file in [at_5_percent(), at_25_percent(), tracked_at_5_percent(), tracked_at_25_percent()] {
+      for (contents, options) in [
+        (file, "--track -p live"),
+        (laid_out_differently(file), "-p copy"),
+      ] {
+        scenarios.write_file("out", contents)
+        expect run_command("{options} -o out canary=25 stable=75").exit_code == 0
+        expect read_file("out") == tracked_at_25_percent()
+      }
+    }
+
+    // This one's only step would be kept, but the report wouldn't be of the change from it.
+    scenarios.write_file("later", tracked_at_25_percent())
+    ran = run_command("-p later -o copy canary=50 stable=50")
+    expect ran.exit_code == 2 and ran.stderr.contains("doesn't hold the previous assignment")
+    expect read_file("copy") == tracked_at_5_percent()
+  })
+}
+
+test "a first assignment goes by owners with --track, and by bytes without" with scenarios {
+  with_tool(() => {
+    exists = "the --out file already exists: name it in --previous too, or remove it to start again"
+    scenarios.write_file("out", laid_out_differently(at_5_percent()))
+    expect_refusal("-o out canary=5 stable=95", 2, exists)
+    expect_refusal("--track --overwrite -o live canary=6 stable=94", 2, exists)
+    expect_refusal("--track -o short canary=5 stable=95", 2, exists)
+
+    for file in [at_5_percent(), tracked_at_5_percent()] {
+      for contents in [file, laid_out_differently(file)] {
+        scenarios.write_file("out", contents)
+        expect run_command("--track -o out canary=5 stable=95").exit_code == 0
+        expect read_file("out") == tracked_at_5_percent()
+      }
+    }
+
+    scenarios.write_file("out", tracked_file_of([("1=old 2=canary", 500), ("1=stable", 9500)]))
+    expect_refusal("--track -o out canary=5 stable=95", 2, loses_steps)
+  })
+}
+
+test "whatever fails, a tracked file is the old one or the new one" with scenarios {
+  set_time_limit(120s)
+  with_tool(() => {
+    scenarios.write_file("live", tracked_at_25_percent())
+    check_all_or_nothing("-p live -o live canary=5 stable=95")
+  })
+}
+
+// The second pair both end with the same owners, so only the steps tell them apart.
+test "tracked runs at once lose no step" with scenarios {
+  set_time_limit(120s)
+  with_tool(() => {
+    scenarios.write_file("live", tracked_at_5_percent())
+    scenarios.write_file("plain", at_5_percent())
+    other = each("-p live -o live next=1", "-p plain -o live canary=25 stable=75")
+    check_concurrent("-p live -o live canary=25 stable=75", other)
   })
 }

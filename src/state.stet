@@ -35,6 +35,12 @@ pub fn State.is_tracked(self) -> Bool { @histories is not none }
 // A plain file has just step 1.
 pub fn State.all_histories(self) -> List<History> { @histories else steps.start(@owners) }
 
+// True if replacing `live` with this would drop or alter none of the steps that it records.
+pub fn State.keeps_steps_of(self, live: State) -> Bool {
+  recorded = live.histories else return true
+  @histories is some(histories) and steps.keeps_steps(histories, recorded)
+}
+
 // The state after a run with these weights.
 pub fn next(wanted: [Weight], previous: State?, track: Bool) -> State {
   proved require has_valid_weights(wanted)

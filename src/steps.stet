@@ -63,3 +63,17 @@ pub fn owners_at(histories: [History], step: Int) -> List<Text> {
     entries => entries[entries.partition_point(entry => entry.step <= step) - 1].version
   )
 }
+
+// True if `later` has just the same entries as `earlier`, up to that one's last step.
+pub fn keeps_steps(later: [History], earlier: [History]) -> Bool {
+  proved require later.size == earlier.size
+
+  last = last_step(earlier)
+  for bucket, entries in later {
+    if entries[..entries.partition_point(entry => entry.step <= last)] != earlier[bucket] {
+      return false
+    }
+  }
+
+  true
+}

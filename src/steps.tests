@@ -31,6 +31,15 @@ test "a step that is in no history is found, however high the last one is" {
   expect missing_step(histories + [history.decode("1=a {Int.max_value()}=b", "b")]) == 5
 }
 
+test "steps are kept only if none is dropped, changed or given another move" {
+  earlier = histories_of(["aaa", "aab"])
+  expect keeps_steps(earlier, earlier)
+  expect keeps_steps(histories_of(["aaa", "aab", "bba"]), earlier)
+  expect not keeps_steps(histories_of([each("aaa", "aab")]), earlier)
+  expect not keeps_steps(histories_of(["aaa", each("aac", "aba", "abb"), "aab"]), earlier)
+  expect not keeps_steps(histories_of(["aac", "aab"]), earlier)
+}
+
 type Version = a | b | c
 
 test "every step can be looked up afterward" (first: [Version; 3], later: List<[Version; 3]>) {
