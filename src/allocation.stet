@@ -1,7 +1,7 @@
 // Turns named weights, and perhaps a previous assignment, into a new assignment.
 
 import big { Integer }
-import ./placement { Counts }
+import ./placement { Counts, Stay }
 import ./shares
 
 pub const bucket_count = 10_000
@@ -31,7 +31,8 @@ pub spec fn is_possible(weights: [Weight]) -> Bool {
   names_differ(weights) and 1 <= weights.count(weight => weight.amount.value() > 0) <= 10_000
 }
 
-pub fn allocate(weights: [Weight], previous: Assignment?) -> Assignment {
+// `stays` are the past stays that buckets may go back to, with the first choice first.
+pub fn allocate(weights: [Weight], previous: Assignment?, stays: [Stay] = []) -> Assignment {
   claim succeeds == is_possible(weights)
 
   // The owners are exactly the versions that have a positive weight.
@@ -52,13 +53,16 @@ pub fn allocate(weights: [Weight], previous: Assignment?) -> Assignment {
   // Which buckets each version gets.
   claim if succeeds and previous is none { placement.in_name_order(result) }
   claim if succeeds and previous is some(owners) {
-    placement.gives_up_highest(owners, result) and placement.arrives_in_order(owners, result)
+    returned = placement.after_returns(owners, count_buckets(live_versions(weights)), stays)
+    placement.gives_up_highest(returned, result)
+      and placement.arrives_in_order(returned, result)
+      and every bucket, owner in returned { owner == owners[bucket] or result[bucket] == owner }
   }
 
   live = live_versions(weights)
   counts = count_buckets(live)
   owners = if previous is some(before) {
-    placement.rearrange(before, counts)
+    placement.reassign(before, counts, stays)
   } else {
     placement.lay_out(counts)
   }
@@ -136,9 +140,14 @@ fn count_buckets(live: [Weight]) -> Counts {
 }
 
 // The same weights give the same assignment, in whatever order they're listed.
-pub proof fn order_makes_no_difference(a: [Weight], b: [Weight], previous: Assignment?) {
+pub proof fn order_makes_no_difference(
+  a: [Weight],
+  b: [Weight],
+  previous: Assignment?,
+  stays: [Stay],
+) {
   require is_permutation(a, b) and is_possible(a)
-  claim is_possible(b) and allocate(a, previous) == allocate(b, previous)
+  claim is_possible(b) and allocate(a, previous, stays) == allocate(b, previous, stays)
 
   permutation_distinct(a, b, weight => weight.version)
   prove a.sorted_by(weight => weight.version) == b.sorted_by(weight => weight.version)

@@ -6,6 +6,9 @@ part proofs/placement
 // How many buckets each version is due.
 pub type Counts = Map<Text, Size>
 
+// A time when `version` had `bucket`, from the step that gave it to the step that took it away.
+pub data Stay { bucket: Int, version: Text, began: Int, ended: Int }
+
 pub spec fn due(counts: Counts, version: Text) -> Int { counts.get(version) else 0 }
 
 pub spec fn has_counts(owners: [Text], counts: Counts) -> Bool {
@@ -46,6 +49,62 @@ pub spec fn in_name_order(names: [Text]) -> Bool {
   every high in 0..names.size {
     every low in 0..high { names[low] <= names[high] }
   }
+}
+
+// The owners once each stay in turn has had its chance. Its bucket goes back if that hasn't moved
+// yet, its owner still has too many, and the stay's version still has too few.
+pub spec fn after_returns(previous: [Text], counts: Counts, stays: [Stay]) -> [Text] {
+  claim result.size == previous.size
+
+  stay = stays.last() else return previous
+  owners = after_returns(previous, counts, stays[..stays.size - 1])
+  if owners.get(stay.bucket) is some(owner)
+      and owner == previous[stay.bucket]
+      and owners.count_of(owner) > due(counts, owner)
+      and owners.count_of(stay.version) < due(counts, stay.version) {
+    owners.with_item_at(stay.bucket, stay.version)
+  } else {
+    owners
+  }
+}
+
+// Returns come first, in the order of `stays`, and `rearrange` makes any moves that are still
+// needed.
+pub fn reassign(previous: [Text], counts: Counts, stays: [Stay]) -> List<Text> {
+  proved require previous.size == counts.values().sum()
+  spec returned = after_returns(previous, counts, stays)
+  claim result.size == previous.size and has_counts(result, counts)
+  claim moves_fewest(previous, result)
+  claim every bucket, owner in returned { owner == previous[bucket] or result[bucket] == owner }
+  claim gives_up_highest(returned, result)
+  claim if in_name_order(counts.keys()) { arrives_in_order(returned, result) }
+
+  if stays.is_empty() { return rearrange(previous, counts) }
+  rearrange(give_back(previous, counts, stays), counts)
+}
+
+fn give_back(previous: [Text], counts: Counts, stays: [Stay]) -> List<Text> {
+  claim result == after_returns(previous, counts, stays)
+
+  var owners = copy previous, held = Map<Text, Int>()
+  for owner in previous { held.increment(owner) }
+  for stay in stays {
+    owner = previous[stay.bucket]
+    if owners[stay.bucket] == owner
+        and surplus(held, counts, owner) > 0
+        and surplus(held, counts, stay.version) < 0 {
+      owners[stay.bucket] = stay.version
+      held[owner] -= 1
+      held.increment(stay.version)
+    }
+  }
+
+  owners
+}
+
+// How many more buckets a version holds than it's due.
+fn surplus(held: Map<Text, Int>, counts: Counts, version: Text) -> Int {
+  (held.get(version) else 0) - (counts.get(version) else 0)
 }
 
 // Gives each version one run of buckets, in the order of `counts`.

@@ -1,3 +1,5 @@
+import ./steps
+
 // Each letter is the owner of one bucket.
 fn owners_of(letters: Str) -> List<Text> { letters.char_list().map(letter => "{letter}") }
 
@@ -71,4 +73,77 @@ test "every bucket goes where the model puts it" (buckets: List<(Version, Versio
   wanted = buckets.map(bucket => "{bucket.1.name}").sorted()
   expect rearrange(previous, counts_of(wanted)).map(owner => some(owner))
     == model_owners(previous, wanted)
+}
+
+// A rollout that is tracked from `first`, and then given the counts in each of `changes`.
+fn tracked(first: Str, changes: [Str]) -> Text {
+  var owners = owners_of(first), histories = steps.start(owners)
+  for wanted in changes {
+    after = reassign(owners, counts_of(owners_of(wanted)), steps.past_stays(histories))
+    histories = steps.add_step(histories, owners, after)
+    owners = after
+  }
+
+  owners.join("")
+}
+
+test "stepping back returns the buckets that moved last" {
+  expect tracked("aaaab", ["aabbb", "aaaab"]) == "aaaab"
+  expect tracked("aaaab", ["aaabb", "abbbb", "aaabb"]) == "aaabb"
+}
+
+test "a relaunched version gets its old buckets, where their owners are shrinking" {
+  expect tracked("bbaacc", ["aaaccc", "aabbcc"]) == "bbaacc"
+  expect tracked("bbaacc", ["aaaccc", "abbccc"]) == "bcabcc"
+}
+
+// The ticket's words, with no sort and no running counts. `past` has the owners after each step.
+fn model_reassign(past: [List<Text>], wanted: [Text]) -> List<Text?> {
+  previous = past[past.size - 1]
+  var owners = copy previous
+  for ended in reverse 1..past.size {
+    for began in 0..ended {
+      for bucket, version in past[began] {
+        is_stay = (began == 0 or past[began - 1][bucket] != version)
+          and past[began..ended].all(step => step[bucket] == version)
+          and past[ended][bucket] != version
+        owner = owners[bucket]
+        if is_stay
+            and owner == previous[bucket]
+            and owners.count(name => name == owner) > wanted.count(name => name == owner)
+            and owners.count(name => name == version) < wanted.count(name => name == version) {
+          owners[bucket] = version
+        }
+      }
+    }
+  }
+
+  model_owners(owners, wanted)
+}
+
+type Rollout = List<[Version; 7]> where it.size <= 12
+
+fn names_of(versions: [Version]) -> List<Text> { versions.map(version => "{version.name}") }
+
+// A step of `edits` is any change at all, as in a file that was written by hand.
+test "after any steps, every bucket goes where the model puts it, and can go straight back" (
+  first: [Version; 7],
+  edits: Rollout,
+  changes: Rollout,
+) {
+  var past = [names_of(first)] + edits.map(owners => names_of(owners))
+  var histories = steps.start(past[0])
+  for at in 1..past.size {
+    histories = steps.add_step(histories, past[at - 1], past[at])
+  }
+
+  for change in changes {
+    (before, wanted) = (past[past.size - 1], names_of(change).sorted())
+    after = reassign(before, counts_of(wanted), steps.past_stays(histories))
+    expect after.map(owner => some(owner)) == model_reassign(past, wanted)
+
+    histories = steps.add_step(histories, before, after)
+    expect reassign(after, counts_of(before.sorted()), steps.past_stays(histories)) == before
+    past.push(after)
+  }
 }

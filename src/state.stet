@@ -2,6 +2,7 @@
 
 import ./allocation { Assignment, Weight }
 import ./history { History }
+import ./placement { Stay }
 import ./steps
 import ./weights
 
@@ -45,12 +46,20 @@ pub fn State.keeps_steps_of(self, live: State) -> Bool {
 pub fn next(wanted: [Weight], previous: State?, track: Bool) -> State {
   proved require has_valid_weights(wanted)
 
-  owners = allocation.allocate(wanted, previous?.owners)
+  owners = allocation.allocate(wanted, previous?.owners, past_stays(previous))
   if previous is some(before) and (track or before.is_tracked()) {
     State.tracked(owners, steps.add_step(before.all_histories(), before.owners, owners))
   } else if track {
     State.tracked(owners, steps.start(owners))
   } else {
     State.plain(owners)
+  }
+}
+
+fn past_stays(previous: State?) -> List<Stay> {
+  if previous is some(before) and before.histories is some(histories) {
+    steps.past_stays(histories)
+  } else {
+    []
   }
 }

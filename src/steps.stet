@@ -2,6 +2,7 @@
 // each bucket.
 
 import ./history { Entry, History }
+import ./placement { Stay }
 
 pub spec fn records(histories: [History], step: Int) -> Bool {
   any entries in histories {
@@ -76,4 +77,19 @@ pub fn keeps_steps(later: [History], earlier: [History]) -> Bool {
   }
 
   true
+}
+
+// Every entry but a history's last, in the order that returns are made: latest end first, then
+// earliest beginning, then lowest bucket.
+pub fn past_stays(histories: [History]) -> List<Stay> {
+  var stays = List<Stay>()
+  for bucket, entries in histories {
+    for at in 1..entries.size {
+      past = entries[at - 1]
+      stays.push(Stay { bucket, version: past.version, began: past.step, ended: entries[at].step })
+    }
+  }
+
+  stays.sort_by(stay => (-stay.ended, stay.began, stay.bucket))
+  stays
 }

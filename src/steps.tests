@@ -40,6 +40,12 @@ test "steps are kept only if none is dropped, changed or given another move" {
   expect not keeps_steps(histories_of(["aac", "aab"]), earlier)
 }
 
+test "past stays go by latest end, then earliest beginning, then lowest bucket" {
+  stays = past_stays(histories_of(["aaaa", "baaa", "cacc", "cdcc"]))
+  expect stays.map(stay => "{stay.bucket}{stay.version} {stay.began}-{stay.ended}").join(", ")
+    == "1a 1-4, 2a 1-3, 3a 1-3, 0b 2-3, 0a 1-2"
+}
+
 type Version = a | b | c
 
 test "every step can be looked up afterward" (first: [Version; 3], later: List<[Version; 3]>) {
