@@ -1,9 +1,11 @@
 // buckets [--track] [--previous FILE [--overwrite]] --out FILE VERSION=WEIGHT...
+// buckets --log FILE
 
 import cli
 import io
 import ./allocation { Assignment, Weight }
 import ./assignment_file
+import ./log
 import ./report
 import ./state { State }
 import ./weights
@@ -12,13 +14,21 @@ import ./weights
 data Options {
   weights: List<Text>,  // a weight for each version, as in stable=99.5 canary=0.5
   previous: cli.File?,  // the assignment to move as few buckets from as possible
-  out: cli.File,        // where to write the new assignment, which may be the previous file
+  out: cli.File?,       // where to write the new assignment, which may be the previous file
   overwrite: Bool,      // with --previous, replace the --out file whatever it holds
   track: Bool,          // save each bucket's history too, so that it can go back to a past owner
+  log: cli.File?,       // print every step in this file, and do nothing else
 }
+  where out is not none or log is not none, "--out is needed",
+    log is none
+      or (weights.is_empty() and previous is none and out is none and not overwrite and not track),
+    "--log can't be given with a weight or another option"
 
 Options is cli.Cli {
-  weights as "VERSION=WEIGHT", previous as "-p --previous FILE", out as "-o --out FILE"
+  weights as "VERSION=WEIGHT",
+  previous as "-p --previous FILE",
+  out as "-o --out FILE",
+  log as "--log FILE"
 }
 
 table Exit     | code: u8 {
@@ -30,12 +40,15 @@ table Exit     | code: u8 {
 
 type Failure { exit: Exit, message: LogLine }
 
-fn read_previous(path: Path) -> State {
+// `role` names the file in a message.
+fn read_state(path: Path, role: LogLine) -> State {
   text = io.read_text(path) catch e { fail Failure { exit: :bad_input, message: "{e}" } }
   assignment_file.decode(text) catch damage {
-    fail Failure { exit: :bad_input, message: "the previous assignment is damaged: {damage}" }
+    fail Failure { exit: :bad_input, message: "{role} is damaged: {damage}" }
   }
 }
+
+fn read_previous(path: Path) -> State { read_state(path, "the previous assignment") }
 
 // A device such as a terminal counts too. A path that is missing doesn't.
 fn is_pipe(path: Path) -> Bool {
@@ -200,18 +213,28 @@ fn reassign(
   summary
 }
 
+fn print_log(path: Path) {
+  io.write_stdout(log.describe(read_state(path, "the --log file"))) catch io.Error(e) {
+    fail Failure { exit: :report_lost, message: "the log is incomplete: {e}" }
+  }
+}
+
 fn run(options: Options) {
-  // The report is only printed once the file is saved, and nothing else prints or writes a file.
-  claim before io.write_stdout(_) { io.update returned _ }
+  // A report is only printed once the file is saved, --log saves nothing, and nothing else prints
+  // or writes a file.
+  claim before io.write_stdout(_) { options.log is not none or io.update returned _ }
+  claim if options.log is not none { io.update never called }
   claim never uses Console except [io.write_stdout]
   claim never uses files except [files.read, io.update]
 
+  if options.log is some(file) { return print_log(file.path()) }
+
+  out = options.out else panic("Options has --out unless it has --log")
   wanted = weights.parse(options.weights) catch e {
     fail Failure { exit: :bad_input, message: "{e}" }
   }
 
-  summary =
-    reassign(wanted, options.previous?.path(), options.out.path(), options.overwrite, options.track)
+  summary = reassign(wanted, options.previous?.path(), out.path(), options.overwrite, options.track)
   io.write_stdout(summary) catch e {
     fail Failure {
       exit: :report_lost,

@@ -523,3 +523,122 @@ test "tracked runs at once lose no step" with scenarios {
     check_concurrent("-p live -o live canary=25 stable=75", other)
   })
 }
+
+// Runs the next step, and adds its report to the log that's expected.
+fn expect_step(edit reports: List<Text>, arguments: Str, printed: Str) {
+  expect run_command(arguments) == CommandResult { stdout: printed }
+  reports.push("Step {reports.size + 1}\n{printed}")
+}
+
+test "a rollout steps back to the same people, and its log has every step" with scenarios {
+  with_tool(() => {
+    var reports = List<Text>()
+    expect_step(
+      edit reports,
+      "--out first.csv v1=99 v2=1",
+      "version  buckets\nv1          9900\nv2           100\n"
+        + "\nThis is a first assignment, so nothing moved.\n",
+    )
+    expect_step(
+      edit reports,
+      "--track --previous first.csv --out live.csv v1=95 v2=5",
+      "version  before  after\nv1         9900   9500\nv2          100    500\n"
+        + "\n400 of 10000 buckets moved.\n9500-9899 v1 -> v2\n",
+    )
+    expect_step(
+      edit reports,
+      "--previous live.csv --out live.csv v1=75 v2=25",
+      "version  before  after\nv1         9500   7500\nv2          500   2500\n"
+        + "\n2000 of 10000 buckets moved.\n7500-9499 v1 -> v2\n",
+    )
+    expect_step(
+      edit reports,
+      "--previous live.csv --out live.csv v1=95 v2=5",
+      "version  before  after\nv1         7500   9500\nv2         2500    500\n"
+        + "\n2000 of 10000 buckets moved.\n7500-9499 v2 -> v1\n",
+    )
+    expect_refusal("--track --previous first.csv --out live.csv v1=95 v2=5", 2, loses_steps)
+    expect_step(
+      edit reports,
+      "--previous live.csv --out live.csv v1=90 v3=10",
+      "version  before  after\nv1         9500   9000\nv2          500      0\nv3            0   1000\n"
+        + "\n1000 of 10000 buckets moved.\n9000-9499 v1 -> v3\n9500-9999 v2 -> v3\n",
+    )
+    expect_step(
+      edit reports,
+      "--previous live.csv --out live.csv v3=5 v2=15 v1=80",
+      "version  before  after\nv1         9000   8000\nv2            0   1500\nv3         1000    500\n"
+        + "\n1500 of 10000 buckets moved.\n7500-8499 v1 -> v2\n9500-9999 v3 -> v2\n",
+    )
+
+    expect run_command("--log live.csv") == CommandResult { stdout: reports.join("\n") }
+    expect run_command("--log first.csv") == CommandResult { stdout: reports[0] }
+    expect read_file("first.csv") == file_of([("v1", 9900), ("v2", 100)])
+    rows = (read_file("live.csv") else panic("the file is missing")).lines().map(row => "{row}")
+    for row in ["0,v1,1=v1", "7500,v2,1=v1 3=v2 4=v1 6=v2", "9999,v2,1=v2 5=v3 6=v2"] {
+      expect rows.has(row)
+    }
+  })
+}
+
+test "--log is refused with anything else, or without a sound file" with scenarios {
+  with_tool(() => {
+    for other in ["a=1", "-o new", "-p live", "--overwrite", "--track", "-o new a=1"] {
+      expect_refusal(
+        "--log live {other}",
+        2,
+        "--log can't be given with a weight or another option (see --help)",
+      )
+    }
+
+    expect_refusal("--log live --log live", 2, "--log was given twice (see --help)")
+    expect_refusal("--log new", 2, `"new": no such file or folder`)
+    expect_refusal("--log short", 2, "the --log file is damaged: bucket 1 has no owner")
+    expect_refusal(
+      "--log empty",
+      2,
+      "the --log file is damaged: the first line has to be bucket,version",
+    )
+    expect_refusal("-l live", 2, "unknown option -l (see --help)")
+    expect_refusal("-t -o new a=1", 2, "unknown option -t (see --help)")
+  })
+}
+
+test "a log that can't be printed isn't taken for a whole one" with scenarios {
+  with_tool(() => {
+    process = start_command("--log live")
+    process.close_output()
+    expect process.wait_for_exit(1m) == 4
+  })
+}
+
+// The log of a file, which is empty if the file is plain or missing.
+fn recorded_steps(path: Str) -> Text {
+  is_tracked = read_file(path) is some(text) and text.starts_with("bucket,version,history")
+  if is_tracked { run_command("--log {path}").stdout } else { "" }
+}
+
+test "whichever files a run is given, a log only grows, and by that run's report" (
+  runs: Runs,
+  track: Bool,
+) with scenarios {
+  set_time_limit(120s)
+  with_tool(() => {
+    scenarios.write_file("backup", tracked_at_25_percent())
+    for run in runs {
+      var command = "-o {run.out.name} canary={run.canary} stable={run.stable}"
+      if run.previous is some(file) { command.add(" -p {file.name}") }
+      if track { command.add(" --track") }
+
+      before = recorded_steps(run.out.name)
+      ran = run_command(command)
+      after = recorded_steps(run.out.name)
+      expect after.starts_with(before)
+      if ran.exit_code != 0 {
+        expect after == before
+      } else if not after.is_empty() and not ran.stdout.contains("\n0 of 10000") {
+        expect after.ends_with(ran.stdout)
+      }
+    }
+  })
+}
