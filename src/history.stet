@@ -2,6 +2,8 @@
 
 import ./weights
 
+part proofs/history
+
 pub data Entry { step: Int, version: Text }
 
 // Oldest first.
@@ -21,9 +23,14 @@ pub spec fn is_sound(history: [Entry], owner: Text) -> Bool {
     and history[0].step == 1
     and history[history.size - 1].version == owner
     and (every entry in history { weights.is_version_name(entry.version) })
-    and every at in 1..history.size {
-      history[at - 1].step < history[at].step and history[at - 1].version != history[at].version
-    }
+    and is_rising(history)
+    and every at in 1..history.size { history[at - 1].version != history[at].version }
+}
+
+pub spec fn is_rising(history: [Entry]) -> Bool {
+  every high in 0..history.size {
+    every low in 0..high { history[low].step < history[high].step }
+  }
 }
 
 // True if `cell` has just these entries, as STEP=VERSION and one space apart.
@@ -39,10 +46,32 @@ spec fn spells_entry(word: [u8], entry: Entry) -> Bool {
 }
 
 pub fn encode(history: [Entry]) -> Text {
+  claim every owner: Text {
+    if is_sound(history, owner) { spells(result, history) }
+  }
+
+  spec is_valid = every entry in history {
+    entry.step >= 1 and weights.is_version_name(entry.version)
+  }
+
   var cell = ""
   for at, entry in history {
+    invariant if at == 0 {
+      cell == ""
+    } else if is_valid {
+      spells(cell, history[..at])
+    } else {
+      true
+    }
+
+    spec before = cell.bytes
     if at > 0 { cell.push(' ') }
     cell.add("{entry.step}={entry.version}")
+    prove cell == if at > 0 { before + [' '] + word_for(entry) } else { word_for(entry) }
+    prove if is_valid { spells(cell, history[..at + 1]) } by {
+      an_entry_reads_back(entry)
+      parts_join(before, ' ', word_for(entry))
+    }
   }
 
   cell
@@ -50,9 +79,23 @@ pub fn encode(history: [Entry]) -> Text {
 
 // `owner` is the version in the cell's row.
 pub fn decode(cell: Str, owner: Text) -> History {
+  claim if succeeds { spells(cell, result) and is_sound(result, owner) }
+
+  // No sound history is refused.
+  claim every written: History {
+    if spells(cell, written) and is_sound(written, owner) { succeeds and result == written }
+  }
+
   history = cell.split(' ').list().map(word => decode_entry(word) else fail Flaw.malformed)
+  prove spells(cell, history)
+  prove every written: History {
+    if spells(cell, written) { written == history }
+  }
+
   if history[0].step != 1 { fail Flaw.late_start }
   for at in 1..history.size {
+    invariant is_rising(history[..at])
+
     if history[at].step <= history[at - 1].step { fail Flaw.out_of_order }
     if history[at].version == history[at - 1].version { fail Flaw.same_twice }
   }
@@ -62,6 +105,14 @@ pub fn decode(cell: Str, owner: Text) -> History {
 }
 
 fn decode_entry(word: Str) -> Entry? {
+  claim if result is some(entry) {
+    spells_entry(word, entry) and weights.is_version_name(entry.version)
+  }
+
+  claim every entry: Entry {
+    if spells_entry(word, entry) and weights.is_version_name(entry.version) { result == entry }
+  }
+
   (digits, some(version)) = word.cut('=') else return none
   if not weights.is_version_name(version) { return none }
   Entry { step: try digits.parse_digits(10), version }
