@@ -99,6 +99,9 @@ fn header(is_tracked: Bool) -> List<Text> {
 }
 
 fn row_for(bucket: Int, saved: State) -> List<Text> {
+  proved require 0 <= bucket < bucket_count
+  claim is_row_for(result, bucket, saved)
+
   histories = saved.histories else return ["{bucket}", saved.owners[bucket]]
   ["{bucket}", saved.owners[bucket], history.encode(histories[bucket])]
 }
@@ -108,18 +111,21 @@ pub fn encode(saved: State) -> Text {
 
   var writer = csv.Writer.for_programs(',', line_ending: :lf)
   writer.write_row(header(saved.is_tracked()))
-  spec table = table_for(saved)
+  spec var table: List<List<Text>> = [header(saved.is_tracked())]
   proof csv.written_table_grows(writer.pending_text(), [], table, 0, writer)
   for bucket in 0..bucket_count {
-    invariant csv.is_written_table(writer.pending_text(), table[..bucket + 1], ',', false)
+    invariant table.size == bucket + 1 and is_table_for(table, saved)
+    invariant csv.is_written_table(writer.pending_text(), table, ',', false)
     invariant writer.separator_byte() == ',' and not writer.escapes_formulas()
 
     spec before = writer.pending_text()
-    writer.write_row(row_for(bucket, saved))
+    row = row_for(bucket, saved)
+    writer.write_row(row)
+    spec table += [row]
     proof csv.written_table_grows(writer.pending_text(), before, table, bucket + 1, writer)
   }
 
-  proof written_table_holds(writer.pending_text(), saved)
+  proof written_table_holds(writer.pending_text(), table, saved)
   writer.take_text()
 }
 
@@ -134,10 +140,32 @@ pub fn decode(text: Str) -> State {
   }
 
   found = read_rows(text) catch csv.ParseError(cause) { fail Damage.not_csv(cause) }
-  owners = List.filled_by(bucket_count, bucket => found.row(bucket).version)
-  if not found.is_tracked { return State.plain(owners) }
+  prove every held: State { found.spell(held) == holds(text, held) } by {
+    rows_are_as_found(found, table_in(text)[1..], held)
+  }
 
-  histories = List.filled_by(bucket_count, bucket => found.history(bucket))
+  found.state()
+}
+
+fn Rows.state(self) -> State {
+  proved require @by_bucket.size == bucket_count and has_valid_versions(@by_bucket)
+  claim if succeeds { @spell(result) }
+  claim every held: State {
+    if @spell(held) { succeeds and result == held }
+  }
+
+  owners = List.filled_by(bucket_count, bucket => @row(bucket).version)
+  prove every held: State {
+    if @spell(held) { held.owners == owners }
+  }
+
+  if not @is_tracked { return State.plain(owners) }
+
+  histories = List.filled_by(bucket_count, bucket => @history(bucket))
+  prove every held: State {
+    if @spell(held) and held.histories is some(written) { written == histories }
+  }
+
   if steps.missing_step(histories) is some(step) { fail Damage.missing_step(step) }
   State.tracked(owners, histories)
 }
@@ -145,6 +173,21 @@ pub fn decode(text: Str) -> State {
 fn Rows.row(self, bucket: Int) -> read Row { @by_bucket[bucket] else fail Damage.no_owner(bucket) }
 
 fn Rows.history(self, bucket: Int) -> history.History {
+  proved require 0 <= bucket < @by_bucket.size
+  claim if succeeds {
+    @by_bucket[bucket] is some(row)
+      and history.spells(row.history, result)
+      and history.is_sound(result, row.version)
+  }
+
+  claim every written: history.History {
+    if @by_bucket[bucket] is some(row)
+        and history.spells(row.history, written)
+        and history.is_sound(written, row.version) {
+      succeeds and result == written
+    }
+  }
+
   row = @row(bucket)
   history.decode(row.history, row.version) catch flaw { fail Damage.bad_history(bucket, flaw) }
 }
@@ -164,6 +207,8 @@ pub proof fn a_saved_file_reads_back(saved: State) { claim decode(encode(saved))
 
 pub proof fn holds_one_state(text: [u8], a: State, b: State) {
   claim if holds(text, a) and holds(text, b) { a == b }
+
+  if holds(text, a) and holds(text, b) { rows_have_one_state(table_in(text)[1..], a, b) }
 }
 
 fn read_rows(text: Str) -> Rows {

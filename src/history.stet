@@ -104,6 +104,10 @@ pub fn decode(cell: Str, owner: Text) -> History {
   history
 }
 
+pub proof fn spells_one_history(cell: [u8], a: [Entry], b: [Entry]) {
+  claim if spells(cell, a) and spells(cell, b) { a == b }
+}
+
 fn decode_entry(word: Str) -> Entry? {
   claim if result is some(entry) {
     spells_entry(word, entry) and weights.is_version_name(entry.version)

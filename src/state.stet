@@ -34,10 +34,22 @@ pub fn State.tracked(take owners: Assignment, take histories: List<History>) -> 
 pub fn State.is_tracked(self) -> Bool { @histories is not none }
 
 // A plain file has just step 1.
-pub fn State.all_histories(self) -> List<History> { @histories else steps.start(@owners) }
+pub fn State.all_histories(self) -> List<History> {
+  claim steps.lead_to(result, @owners)
+  claim result == (@histories else steps.start(@owners))
+
+  @histories else steps.start(@owners)
+}
 
 // True if replacing `live` with this would drop or alter none of the steps that it records.
 pub fn State.keeps_steps_of(self, live: State) -> Bool {
+  claim result
+    == if live.histories is some(earlier) {
+      @histories is some(later) and steps.extends(later, earlier)
+    } else {
+      true
+    }
+
   recorded = live.histories else return true
   @histories is some(histories) and steps.keeps_steps(histories, recorded)
 }
@@ -45,6 +57,25 @@ pub fn State.keeps_steps_of(self, live: State) -> Bool {
 // The state after a run with these weights.
 pub fn next(wanted: [Weight], previous: State?, track: Bool) -> State {
   proved require has_valid_weights(wanted)
+  claim succeeds == allocation.is_possible(wanted)
+  claim if succeeds {
+    result.owners == allocation.allocate(wanted, previous?.owners, past_stays(previous))
+  }
+
+  claim if succeeds {
+    result.is_tracked() == (track or (previous is some(before) and before.is_tracked()))
+  }
+
+  // The earlier steps stay as they were, and there's one more just if a bucket moved.
+  claim if succeeds and result.histories is some(later) {
+    if previous is some(before) {
+      earlier = before.all_histories()
+      steps.extends(later, earlier)
+        and steps.last_step(later) == steps.last_step(earlier) + Int(before.owners != result.owners)
+    } else {
+      steps.last_step(later) == 1
+    }
+  }
 
   owners = allocation.allocate(wanted, previous?.owners, past_stays(previous))
   if previous is some(before) and (track or before.is_tracked()) {

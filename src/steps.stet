@@ -3,6 +3,9 @@
 
 import ./history { Entry, History }
 import ./placement { Stay }
+import ./weights
+
+part proofs/steps
 
 pub spec fn records(histories: [History], step: Int) -> Bool {
   any entries in histories {
@@ -17,7 +20,29 @@ pub spec fn lead_to(histories: [History], owners: [Text]) -> Bool {
     and every step in 1..last_step(histories) { records(histories, step) }
 }
 
+// What a history was once `step` had been made.
+pub spec fn up_to(entries: [Entry], step: Int) -> [Entry] {
+  entries.filter(entry => entry.step <= step)
+}
+
+// True if `later` has just the same entries as `earlier`, up to that one's last step.
+pub spec fn extends(later: [History], earlier: [History]) -> Bool {
+  later.size == earlier.size
+    and every bucket, entries in later { up_to(entries, last_step(earlier)) == earlier[bucket] }
+}
+
+pub spec fn are_rising(histories: [History]) -> Bool {
+  every entries in histories { history.is_rising(entries) }
+}
+
 pub fn last_step(histories: [History]) -> Int {
+  claim never panics
+  claim every entries in histories {
+    every entry in entries { entry.step <= result }
+  }
+
+  claim result == 0 or (result > 0 and records(histories, result))
+
   var last = 0
   for entries in histories {
     for entry in entries { last = max(last, entry.step) }
@@ -28,9 +53,29 @@ pub fn last_step(histories: [History]) -> Int {
 
 // Returns the first step below the last that is in no history.
 pub fn missing_step(histories: [History]) -> Int? {
+  claim if result is some(step) {
+    1 <= step < last_step(histories) and not records(histories, step)
+  } else {
+    every step in 1..last_step(histories) { records(histories, step) }
+  }
+
   var recorded = Set<Int>()
-  for entries in histories {
-    for entry in entries { recorded.add(entry.step) }
+  for bucket, entries in histories {
+    invariant every step in recorded { records(histories, step) }
+    invariant every done in histories[..bucket] {
+      every entry in done { recorded.has(entry.step) }
+    }
+
+    for at, entry in entries {
+      invariant every step in recorded { records(histories, step) }
+      invariant every done in histories[..bucket] {
+        every seen in done { recorded.has(seen.step) }
+      }
+
+      invariant every seen in entries[..at] { recorded.has(seen.step) }
+
+      recorded.add(entry.step)
+    }
   }
 
   for step in 1..last_step(histories) {
@@ -42,6 +87,9 @@ pub fn missing_step(histories: [History]) -> Int? {
 
 // The histories that have `owners` as step 1.
 pub fn start(owners: [Text]) -> List<History> {
+  claim result.size == owners.size and last_step(result) == min(owners.size, 1)
+  claim every bucket, entries in result { entries == [Entry { step: 1, version: owners[bucket] }] }
+
   owners.map(version => [Entry { step: 1, version }])
 }
 
@@ -49,34 +97,73 @@ pub fn start(owners: [Text]) -> List<History> {
 // nothing.
 pub fn add_step(take histories: List<History>, before: [Text], after: [Text]) -> List<History> {
   proved require lead_to(histories, before) and before.size == after.size
+  proved require every owner in after { weights.is_version_name(owner) }
+  claim lead_to(result, after) and extends(result, histories)
+  claim last_step(result) == last_step(histories) + Int(before != after)
+  claim is_added(result, histories, before, after, last_step(histories) + 1, after.size)
 
   step = last_step(histories) + 1
+  spec earlier = histories
   for bucket, version in after {
+    invariant is_added(histories, earlier, before, after, step, bucket)
+
     if version != before[bucket] { histories[bucket].push(Entry { step, version }) }
   }
 
+  proof a_step_is_added(histories, earlier, before, after)
   histories
+}
+
+// True if `later` is `earlier` with an entry at `step` for each bucket below `done` that moved.
+pub spec fn is_added(
+  later: [History],
+  earlier: [History],
+  before: [Text],
+  after: [Text],
+  step: Int,
+  done: Int,
+) -> Bool {
+  later.size == earlier.size == before.size == after.size and every bucket, entries in later {
+    if bucket < done and after[bucket] != before[bucket] {
+      entries.size == earlier[bucket].size + 1
+        and entries[..entries.size - 1] == earlier[bucket]
+        and entries[entries.size - 1].step == step
+        and entries[entries.size - 1].version == after[bucket]
+    } else {
+      entries == earlier[bucket]
+    }
+  }
 }
 
 // Who owned each bucket once `step` had been made.
 pub fn owners_at(histories: [History], step: Int) -> List<Text> {
-  histories.map(
-    entries => entries[entries.partition_point(entry => entry.step <= step) - 1].version
-  )
+  proved require are_rising(histories)
+  claim result.size == histories.size
+  claim every bucket, owner in result {
+    up_to(histories[bucket], step).last() is some(entry) and entry.version == owner
+  }
+
+  histories.map(entries => entries[count_up_to(entries, step) - 1].version)
 }
 
-// True if `later` has just the same entries as `earlier`, up to that one's last step.
+// True if no step of `earlier` is dropped or altered in `later`.
 pub fn keeps_steps(later: [History], earlier: [History]) -> Bool {
-  proved require later.size == earlier.size
+  proved require later.size == earlier.size and are_rising(later)
+  claim result == extends(later, earlier)
 
   last = last_step(earlier)
   for bucket, entries in later {
-    if entries[..entries.partition_point(entry => entry.step <= last)] != earlier[bucket] {
-      return false
-    }
+    if entries[..count_up_to(entries, last)] != earlier[bucket] { return false }
   }
 
   true
+}
+
+fn count_up_to(entries: [Entry], step: Int) -> Int {
+  proved require history.is_rising(entries)
+  claim 0 <= result <= entries.size and entries[..result] == up_to(entries, step)
+
+  entries.partition_point(entry => entry.step <= step)
 }
 
 // Every entry but a history's last, in the order that returns are made: latest end first, then

@@ -11,25 +11,112 @@ spec fn is_read_from(found: [Row?], rows: [List<List<u8>>], is_tracked: Bool) ->
         and if is_tracked { row.size == 3 and row[2] == cells.history } else { row.size == 2 }
     })
     and (every bucket, slot in found { rows_for(bucket, rows) == Int(slot is not none) })
-    and every slot in found {
-      if slot is some(cells) { weights.is_version_name(cells.version) }
+    and has_valid_versions(found)
+}
+
+spec fn has_valid_versions(found: [Row?]) -> Bool {
+  every slot in found {
+    if slot is some(cells) { weights.is_version_name(cells.version) }
+  }
+}
+
+// True if every bucket has a row, with its owner and any history in `held`.
+spec fn Rows.spell(self, held: State) -> Bool {
+  @by_bucket.size == bucket_count
+    and @is_tracked == (held.histories is not none)
+    and every bucket in 0..bucket_count { spells_bucket(@by_bucket[bucket], bucket, held) }
+}
+
+spec fn spells_bucket(slot: Row?, bucket: Int, held: State) -> Bool {
+  0 <= bucket < bucket_count
+    and slot is some(cells)
+    and cells.version == held.owners[bucket]
+    and if held.histories is some(histories) {
+      history.spells(cells.history, histories[bucket])
+    } else {
+      true
     }
 }
 
-// The cells that `encode` gives to the CSV writer.
-spec fn table_for(saved: State) -> List<List<Text>> {
-  [header(saved.is_tracked())] + range_list(0, bucket_count).map(bucket => row_for(bucket, saved))
+proof fn rows_are_as_found(found: Rows, rows: [List<List<u8>>], held: State) {
+  require is_read_from(found.by_bucket, rows, found.is_tracked)
+  claim found.spell(held)
+    == (found.is_tracked == (held.histories is not none) and are_rows_of(rows, held))
+
+  if found.spell(held) {
+    prove every row in rows { is_row_of(row, held) }
+    prove every bucket in 0..bucket_count { rows_for(bucket, rows) == 1 }
+  } else if found.is_tracked == (held.histories is not none) and are_rows_of(rows, held) {
+    prove every bucket in 0..bucket_count {
+      spells_bucket(found.by_bucket[bucket], bucket, held)
+    } by {
+      prove rows_for(bucket, rows) == 1
+      prove any row in rows { bucket_in(row) == bucket }
+    }
+  }
 }
 
-proof fn written_table_holds(text: [u8], saved: State) {
-  require csv.is_written_table(text, table_for(saved), ',', false)
+proof fn rows_have_one_state(rows: [List<List<u8>>], a: State, b: State) {
+  require are_rows_of(rows, a)
+    and are_rows_of(rows, b)
+    and (a.histories is none) == (b.histories is none)
+  claim a == b
+
+  prove every bucket in 0..bucket_count {
+    any row in rows { bucket_in(row) == bucket }
+  } by {
+    prove rows_for(bucket, rows) == 1
+  }
+
+  prove every bucket in 0..bucket_count { a.owners[bucket] == b.owners[bucket] } by {
+    prove any row in rows { bucket_in(row) == bucket }
+  }
+
+  if a.histories is some(x) and b.histories is some(y) {
+    prove every bucket in 0..bucket_count { x[bucket] == y[bucket] } by {
+      prove any row in rows { bucket_in(row) == bucket }
+      if rows.first_where(row => bucket_in(row) == bucket) is some(row) {
+        prove is_row_of(row, a) and is_row_of(row, b)
+        history.spells_one_history(row[2], x[bucket], y[bucket])
+      }
+    }
+
+    prove x == y
+  }
+}
+
+// True if `table` is the cells that `encode` gives to the CSV writer, or the first rows of them.
+spec fn is_table_for(table: [List<Text>], saved: State) -> Bool {
+  table.size > 0
+    and table[0] == header(saved.is_tracked())
+    and every at in 1..table.size { is_row_for(table[at], at - 1, saved) }
+}
+
+spec fn is_row_for(row: [Text], bucket: Int, saved: State) -> Bool {
+  0 <= bucket < bucket_count
+    and row.size == 2 + Int(saved.is_tracked())
+    and row[0] == signed_decimal(bucket)
+    and row[1] == saved.owners[bucket]
+    and if saved.histories is some(histories) {
+      history.spells(row[2], histories[bucket])
+    } else {
+      true
+    }
+}
+
+proof fn written_table_holds(text: [u8], table: [List<Text>], saved: State) {
+  require table.size == bucket_count + 1 and is_table_for(table, saved)
+  require csv.is_written_table(text, table, ',', false)
   claim holds(text, saved)
 
-  csv.written_table_reads_back(text, table_for(saved), ',', false)
+  csv.written_table_reads_back(text, table, ',', false)
   rows = table_in(text)[1..]
+  prove is_header(table_in(text)[0], saved.histories is not none)
   prove every bucket, row in rows { bucket_in(row) == bucket and is_row_of(row, saved) } by {
     number_reads_back(bucket, 0)
-    prove table_for(saved)[bucket + 1] == row_for(bucket, saved)
+    prove is_row_for(table[bucket + 1], bucket, saved)
+    prove row.size == table[bucket + 1].size
+      and every at, cell in row { cell == table[bucket + 1][at] }
   }
 
   prove every bucket in 0..bucket_count { rows_for(bucket, rows) == 1 } by {
