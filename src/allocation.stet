@@ -33,6 +33,7 @@ pub spec fn is_possible(weights: [Weight]) -> Bool {
 
 // `stays` are the past stays that buckets may go back to, with the first choice first.
 pub fn allocate(weights: [Weight], previous: Assignment?, stays: [Stay] = []) -> Assignment {
+  proved require placement.are_within(stays, bucket_count)
   claim succeeds == is_possible(weights)
 
   // The owners are exactly the versions that have a positive weight.
@@ -146,7 +147,7 @@ pub proof fn order_makes_no_difference(
   previous: Assignment?,
   stays: [Stay],
 ) {
-  require is_permutation(a, b) and is_possible(a)
+  require is_permutation(a, b) and is_possible(a) and placement.are_within(stays, bucket_count)
   claim is_possible(b) and allocate(a, previous, stays) == allocate(b, previous, stays)
 
   permutation_distinct(a, b, weight => weight.version)

@@ -66,18 +66,17 @@ table Conflict   | message: LogLine {
   loses_steps    | "--out has steps that this run would drop or alter: name it in --previous, or give --overwrite with --previous to replace it anyway"
 }
 
-// `held` is what --out holds, and `saved` is what would take its place.
-fn find_conflict(held: [u8], previous: State?, saved: State) -> Conflict? {
-  found = assignment_file.try_decode(held)
+// `held` is what --out holds, and `contents` is the text of `saved`, which would take its place.
+fn find_conflict(held: [u8], previous: State?, saved: State, contents: Str) -> Conflict? {
   if previous is some(before) {
     // The report counts from `previous`, so it wouldn't name the moves from anything else. If the
     // file already has the new owners, the run is a repeat, and nothing moves.
-    live = found else return :not_previous
+    live = assignment_file.try_decode(held) else return :not_previous
     if live.owners != before.owners and live.owners != saved.owners { return :not_previous }
     if not saved.keeps_steps_of(live) { return :loses_steps }
-  } else {
+  } else if saved.is_tracked() or held != contents.bytes {
     // Forgetting --previous would otherwise reshuffle live traffic, and report that nothing moved.
-    live = found else return :already_exists
+    live = assignment_file.try_decode(held) else return :already_exists
     if not saved.keeps_steps_of(live) { return :loses_steps }
     if not saved.is_tracked() or live.owners != saved.owners { return :already_exists }
   }
@@ -173,8 +172,7 @@ fn plan(
   if (previous is none or not overwrite)
       and existing is some(held)
       and not held.is_empty()
-      and held != contents.bytes
-      and find_conflict(held, previous, saved) is some(conflict) {
+      and find_conflict(held, previous, saved, contents) is some(conflict) {
     fail Failure { exit: :bad_input, message: conflict.message }
   }
 

@@ -9,6 +9,10 @@ pub type Counts = Map<Text, Size>
 // A time when `version` had `bucket`, from the step that gave it to the step that took it away.
 pub data Stay { bucket: Int, version: Text, began: Int, ended: Int }
 
+pub spec fn are_within(stays: [Stay], buckets: Int) -> Bool {
+  every stay in stays { 0 <= stay.bucket < buckets }
+}
+
 pub spec fn due(counts: Counts, version: Text) -> Int { counts.get(version) else 0 }
 
 pub spec fn has_counts(owners: [Text], counts: Counts) -> Bool {
@@ -24,6 +28,15 @@ pub spec fn moves(before: [Text], after: [Text]) -> Int {
 pub spec fn moves_fewest(before: [Text], after: [Text]) -> Bool {
   every other: List<Text> {
     if is_permutation(other, after) { moves(before, after) <= moves(before, other) }
+  }
+}
+
+// True if every bucket that moves goes from a version that shrinks to one that grows.
+pub spec fn is_one_way(before: [Text], after: [Text]) -> Bool {
+  before.size == after.size and every bucket, owner in after {
+    owner == before[bucket]
+      or (after.count_of(before[bucket]) < before.count_of(before[bucket])
+        and after.count_of(owner) > before.count_of(owner))
   }
 }
 
@@ -72,23 +85,35 @@ pub spec fn after_returns(previous: [Text], counts: Counts, stays: [Stay]) -> [T
 // needed.
 pub fn reassign(previous: [Text], counts: Counts, stays: [Stay]) -> List<Text> {
   proved require previous.size == counts.values().sum()
+  proved require are_within(stays, previous.size)
   spec returned = after_returns(previous, counts, stays)
   claim result.size == previous.size and has_counts(result, counts)
-  claim moves_fewest(previous, result)
+  claim is_one_way(previous, result) and moves_fewest(previous, result)
   claim every bucket, owner in returned { owner == previous[bucket] or result[bucket] == owner }
   claim gives_up_highest(returned, result)
   claim if in_name_order(counts.keys()) { arrives_in_order(returned, result) }
 
   if stays.is_empty() { return rearrange(previous, counts) }
-  rearrange(give_back(previous, counts, stays), counts)
+  owners = rearrange(give_back(previous, counts, stays), counts)
+  proof returns_add_no_moves(previous, counts, stays, owners)
+  owners
 }
 
 fn give_back(previous: [Text], counts: Counts, stays: [Stay]) -> List<Text> {
+  proved require are_within(stays, previous.size)
   claim result == after_returns(previous, counts, stays)
 
   var owners = copy previous, held = Map<Text, Int>()
-  for owner in previous { held.increment(owner) }
-  for stay in stays {
+  for bucket, owner in previous {
+    invariant every name: Text { (held.get(name) else 0) == previous[..bucket].count_of(name) }
+
+    held.increment(owner)
+  }
+
+  for at, stay in stays {
+    invariant owners == after_returns(previous, counts, stays[..at])
+    invariant every name: Text { (held.get(name) else 0) == owners.count_of(name) }
+
     owner = previous[stay.bucket]
     if owners[stay.bucket] == owner
         and surplus(held, counts, owner) > 0
@@ -129,7 +154,7 @@ pub fn lay_out(counts: Counts) -> List<Text> {
 pub fn rearrange(previous: [Text], counts: Counts) -> List<Text> {
   proved require previous.size == counts.values().sum()
   claim result.size == previous.size and has_counts(result, counts)
-  claim moves_fewest(previous, result)
+  claim is_one_way(previous, result) and moves_fewest(previous, result)
   claim gives_up_highest(previous, result)
   claim if in_name_order(counts.keys()) { arrives_in_order(previous, result) }
 
@@ -144,6 +169,16 @@ pub fn rearrange(previous: [Text], counts: Counts) -> List<Text> {
     invariant needed.values().sum() == kept.count_of(none) + previous.size - bucket
     invariant every at, slot in kept {
       slot == some(previous[at]) or (slot is none and due(needed, previous[at]) == 0)
+    }
+
+    invariant every name: Text {
+      due(needed, name) == max(due(counts, name) - previous[..bucket].count_of(name), 0)
+    }
+
+    invariant every at, slot in kept {
+      if slot is none {
+        previous[..bucket].count_of(previous[at]) > due(counts, previous[at])
+      }
     }
 
     invariant needed.keys() == counts.keys()

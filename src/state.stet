@@ -36,7 +36,6 @@ pub fn State.is_tracked(self) -> Bool { @histories is not none }
 // A plain file has just step 1.
 pub fn State.all_histories(self) -> List<History> {
   claim steps.lead_to(result, @owners)
-  claim result == (@histories else steps.start(@owners))
 
   @histories else steps.start(@owners)
 }
@@ -66,6 +65,15 @@ pub fn next(wanted: [Weight], previous: State?, track: Bool) -> State {
     result.is_tracked() == (track or (previous is some(before) and before.is_tracked()))
   }
 
+  // History never changes the counts, or moves more buckets than they require.
+  claim if succeeds and allocation.allocate(wanted, none) returns fresh {
+    every version: Text { result.owners.count_of(version) == fresh.count_of(version) }
+  }
+
+  claim if succeeds and previous is some(before) {
+    placement.moves_fewest(before.owners, result.owners)
+  }
+
   // The earlier steps stay as they were, and there's one more just if a bucket moved.
   claim if succeeds and result.histories is some(later) {
     if previous is some(before) {
@@ -88,6 +96,8 @@ pub fn next(wanted: [Weight], previous: State?, track: Bool) -> State {
 }
 
 fn past_stays(previous: State?) -> List<Stay> {
+  claim placement.are_within(result, allocation.bucket_count)
+
   if previous is some(before) and before.histories is some(histories) {
     steps.past_stays(histories)
   } else {

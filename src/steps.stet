@@ -169,9 +169,25 @@ fn count_up_to(entries: [Entry], step: Int) -> Int {
 // Every entry but a history's last, in the order that returns are made: latest end first, then
 // earliest beginning, then lowest bucket.
 pub fn past_stays(histories: [History]) -> List<Stay> {
+  claim every stay in result { is_past_stay(stay, histories) }
+  claim every bucket, entries in histories {
+    every at in 1..entries.size { result.has(stay_before(at, entries, bucket)) }
+  }
+
+  claim every high in 0..result.size {
+    every low in 0..high { not comes_first(result[high], result[low]) }
+  }
+
   var stays = List<Stay>()
   for bucket, entries in histories {
+    invariant every stay in stays { is_past_stay(stay, histories) }
+    invariant has_stays_below(stays, histories, bucket)
+
     for at in 1..entries.size {
+      invariant every stay in stays { is_past_stay(stay, histories) }
+      invariant has_stays_below(stays, histories, bucket)
+      invariant every done in 1..at { stays.has(stay_before(done, entries, bucket)) }
+
       past = entries[at - 1]
       stays.push(Stay { bucket, version: past.version, began: past.step, ended: entries[at].step })
     }
@@ -179,4 +195,32 @@ pub fn past_stays(histories: [History]) -> List<Stay> {
 
   stays.sort_by(stay => (-stay.ended, stay.began, stay.bucket))
   stays
+}
+
+// The stay that the entry at `at` ended.
+spec fn stay_before(at: Int, entries: [Entry], bucket: Size) -> Stay {
+  require 1 <= at < entries.size
+
+  Stay {
+    bucket,
+    version: entries[at - 1].version,
+    began: entries[at - 1].step,
+    ended: entries[at].step,
+  }
+}
+
+spec fn is_past_stay(stay: Stay, histories: [History]) -> Bool {
+  0 <= stay.bucket < histories.size and any at in 1..histories[stay.bucket].size {
+    stay == stay_before(at, histories[stay.bucket], stay.bucket)
+  }
+}
+
+spec fn comes_first(a: Stay, b: Stay) -> Bool {
+  if a.ended != b.ended {
+    a.ended > b.ended
+  } else if a.began != b.began {
+    a.began < b.began
+  } else {
+    a.bucket < b.bucket
+  }
 }

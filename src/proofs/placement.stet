@@ -33,3 +33,36 @@ proof fn gain_needs_moves(before: [Text], after: [Text], in_group: fn(Text) -> B
     gain_needs_moves(before[..last], after[..last], in_group)
   }
 }
+
+// Returns only take each version toward its count, and never past it.
+proof fn returns_go_toward_counts(previous: [Text], counts: Counts, stays: [Stay]) {
+  spec returned = after_returns(previous, counts, stays)
+  claim every name: Text {
+    min(previous.count_of(name), due(counts, name))
+      <= returned.count_of(name)
+      <= max(previous.count_of(name), due(counts, name))
+  }
+
+  claim every bucket, owner in returned {
+    owner == previous[bucket]
+      or (previous.count_of(previous[bucket]) > due(counts, previous[bucket])
+        and previous.count_of(owner) < due(counts, owner))
+  }
+
+  if stays.size > 0 {
+    returns_go_toward_counts(previous, counts, stays[..stays.size - 1])
+  }
+}
+
+proof fn returns_add_no_moves(previous: [Text], counts: Counts, stays: [Stay], after: [Text]) {
+  spec returned = after_returns(previous, counts, stays)
+
+  require has_counts(after, counts) and is_one_way(after_returns(previous, counts, stays), after)
+
+  claim is_one_way(previous, after) and moves_fewest(previous, after)
+  claim every bucket, owner in returned { owner == previous[bucket] or after[bucket] == owner }
+
+  returns_go_toward_counts(previous, counts, stays)
+  prove is_one_way(previous, after)
+  one_way_moves_are_fewest(previous, after, name => after.count_of(name) > previous.count_of(name))
+}

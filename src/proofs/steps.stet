@@ -27,3 +27,9 @@ proof fn a_step_is_added(
 
   if before == after { prove later == earlier } else { prove records(later, last + 1) }
 }
+
+spec fn has_stays_below(stays: [Stay], histories: List<History>, end: Int) -> Bool {
+  every bucket, entries in histories {
+    bucket >= end or every at in 1..entries.size { stays.has(stay_before(at, entries, bucket)) }
+  }
+}
