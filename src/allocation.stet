@@ -49,7 +49,20 @@ pub fn allocate(weights: [Weight], previous: Assignment?, stays: [Stay] = []) ->
     result.size == 10_000 and placement.has_counts(result, count_buckets(live_versions(weights)))
   }
 
-  claim if succeeds and previous is some(owners) { placement.moves_fewest(owners, result) }
+  claim if succeeds and previous is some(owners) {
+    placement.is_one_way(owners, result) and placement.moves_fewest(owners, result)
+  }
+
+  // Given the weights from before the latest change, the buckets all go back.
+  claim if succeeds and previous is some(owners) {
+    every earlier: Assignment {
+      if placement.has_counts(earlier, count_buckets(live_versions(weights)))
+          and placement.is_one_way(earlier, owners)
+          and placement.starts_by_undoing(stays, earlier, owners) {
+        result == earlier
+      }
+    }
+  }
 
   // Which buckets each version gets.
   claim if succeeds and previous is none { placement.in_name_order(result) }
@@ -66,6 +79,19 @@ pub fn allocate(weights: [Weight], previous: Assignment?, stays: [Stay] = []) ->
     placement.reassign(before, counts, stays)
   } else {
     placement.lay_out(counts)
+  }
+
+  prove every earlier: Assignment {
+    if previous is some(before)
+        and placement.has_counts(earlier, counts)
+        and placement.is_one_way(earlier, before)
+        and placement.starts_by_undoing(stays, earlier, before) {
+      owners == earlier
+    }
+  } by {
+    if previous is some(before) {
+      placement.returns_undo_a_change(earlier, before, counts, stays)
+    }
   }
 
   prove every name: Text { owners.has(name) == counts.has(name) }

@@ -81,6 +81,26 @@ pub spec fn after_returns(previous: [Text], counts: Counts, stays: [Stay]) -> [T
   }
 }
 
+// True if the first stays are those of the buckets that moved from `earlier` to `previous`.
+pub spec fn starts_by_undoing(stays: [Stay], earlier: [Text], previous: [Text]) -> Bool {
+  any count in 0..=stays.size {
+    are_undoing(stays[..count], earlier, previous)
+      and cover_moves(stays[..count], earlier, previous)
+  }
+}
+
+pub spec fn are_undoing(stays: [Stay], earlier: [Text], previous: [Text]) -> Bool {
+  every stay in stays {
+    earlier.get(stay.bucket) == stay.version and previous.get(stay.bucket) != stay.version
+  }
+}
+
+pub spec fn cover_moves(stays: [Stay], earlier: [Text], previous: [Text]) -> Bool {
+  every bucket, owner in earlier {
+    previous.get(bucket) == owner or any stay in stays { stay.bucket == bucket }
+  }
+}
+
 // Returns come first, in the order of `stays`, and `rearrange` makes any moves that are still
 // needed.
 pub fn reassign(previous: [Text], counts: Counts, stays: [Stay]) -> List<Text> {
@@ -90,6 +110,7 @@ pub fn reassign(previous: [Text], counts: Counts, stays: [Stay]) -> List<Text> {
   claim result.size == previous.size and has_counts(result, counts)
   claim is_one_way(previous, result) and moves_fewest(previous, result)
   claim every bucket, owner in returned { owner == previous[bucket] or result[bucket] == owner }
+  claim if has_counts(returned, counts) { result == returned }
   claim gives_up_highest(returned, result)
   claim if in_name_order(counts.keys()) { arrives_in_order(returned, result) }
 

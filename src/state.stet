@@ -79,6 +79,14 @@ pub fn next(wanted: [Weight], previous: State?, track: Bool) -> State {
     if previous is some(before) {
       earlier = before.all_histories()
       steps.extends(later, earlier)
+        and steps.is_added(
+          later,
+          earlier,
+          before.owners,
+          result.owners,
+          steps.last_step(earlier) + 1,
+          result.owners.size,
+        )
         and steps.last_step(later) == steps.last_step(earlier) + Int(before.owners != result.owners)
     } else {
       steps.last_step(later) == 1
@@ -97,10 +105,46 @@ pub fn next(wanted: [Weight], previous: State?, track: Bool) -> State {
 
 fn past_stays(previous: State?) -> List<Stay> {
   claim placement.are_within(result, allocation.bucket_count)
+  claim if previous is some(before) and before.histories is some(histories) {
+    steps.are_past_stays(result, histories)
+  } else {
+    result.is_empty()
+  }
 
   if previous is some(before) and before.histories is some(histories) {
     steps.past_stays(histories)
   } else {
     []
+  }
+}
+
+// In a tracked file, changing the weights and then changing them straight back gives every bucket
+// the owner that it had before. `original` is any file that a run with `usual` could have saved.
+pub proof fn going_straight_back_restores_owners(
+  usual: [Weight],
+  other: [Weight],
+  origin: State?,
+  tracks: [Bool; 3],
+) {
+  require has_valid_weights(usual) and has_valid_weights(other)
+  claim if next(usual, origin, tracks[0]) returns original
+      and next(other, original, tracks[1]) returns changed
+      and changed.is_tracked()
+      and next(usual, changed, tracks[2]) returns restored {
+    restored.owners == original.owners
+  }
+
+  if next(usual, origin, tracks[0]) returns original
+      and next(other, original, tracks[1]) returns changed
+      and changed.histories is some(later)
+      and next(usual, changed, tracks[2]) returns _ {
+    steps.the_last_step_comes_first(
+      past_stays(changed),
+      later,
+      original.all_histories(),
+      original.owners,
+      changed.owners,
+    )
+    prove placement.is_one_way(original.owners, changed.owners)
   }
 }

@@ -169,14 +169,7 @@ fn count_up_to(entries: [Entry], step: Int) -> Int {
 // Every entry but a history's last, in the order that returns are made: latest end first, then
 // earliest beginning, then lowest bucket.
 pub fn past_stays(histories: [History]) -> List<Stay> {
-  claim every stay in result { is_past_stay(stay, histories) }
-  claim every bucket, entries in histories {
-    every at in 1..entries.size { result.has(stay_before(at, entries, bucket)) }
-  }
-
-  claim every high in 0..result.size {
-    every low in 0..high { not comes_first(result[high], result[low]) }
-  }
+  claim are_past_stays(result, histories)
 
   var stays = List<Stay>()
   for bucket, entries in histories {
@@ -195,6 +188,17 @@ pub fn past_stays(histories: [History]) -> List<Stay> {
 
   stays.sort_by(stay => (-stay.ended, stay.began, stay.bucket))
   stays
+}
+
+// True if `stays` has every past stay and no other, in the order that returns are made.
+pub spec fn are_past_stays(stays: [Stay], histories: [History]) -> Bool {
+  (every stay in stays { is_past_stay(stay, histories) })
+    and (every bucket, entries in histories {
+      every at in 1..entries.size { stays.has(stay_before(at, entries, bucket)) }
+    })
+    and every high in 0..stays.size {
+      every low in 0..high { not comes_first(stays[high], stays[low]) }
+    }
 }
 
 // The stay that the entry at `at` ended.

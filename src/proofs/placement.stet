@@ -66,3 +66,79 @@ proof fn returns_add_no_moves(previous: [Text], counts: Counts, stays: [Stay], a
   prove is_one_way(previous, after)
   one_way_moves_are_fewest(previous, after, name => after.count_of(name) > previous.count_of(name))
 }
+
+// Given the counts from before a change, its stays undo all of it.
+pub proof fn returns_undo_a_change(
+  earlier: [Text],
+  previous: [Text],
+  counts: Counts,
+  stays: [Stay],
+) {
+  require has_counts(earlier, counts) and is_one_way(earlier, previous)
+  require starts_by_undoing(stays, earlier, previous)
+  claim after_returns(previous, counts, stays) == earlier
+
+  prove every count in 0..=stays.size {
+    if are_undoing(stays[..count], earlier, previous)
+        and cover_moves(stays[..count], earlier, previous) {
+      after_returns(previous, counts, stays) == earlier
+    }
+  } by {
+    each_return_is_made(earlier, previous, counts, stays[..count])
+    prove after_returns(previous, counts, stays[..count]) == earlier
+    returns_stop_at_counts(previous, counts, stays, count)
+  }
+}
+
+proof fn each_return_is_made(earlier: [Text], previous: [Text], counts: Counts, stays: [Stay]) {
+  require has_counts(earlier, counts)
+    and is_one_way(earlier, previous)
+    and are_undoing(stays, earlier, previous)
+  claim every bucket, owner in after_returns(previous, counts, stays) {
+    owner
+      == if any stay in stays { stay.bucket == bucket } {
+        earlier[bucket]
+      } else {
+        previous[bucket]
+      }
+  }
+
+  if stays.last() is some(last) {
+    done = stays[..stays.size - 1]
+    each_return_is_made(earlier, previous, counts, done)
+    owners = after_returns(previous, counts, done)
+    at = last.bucket
+    if owners[at] == previous[at] {
+      // The owner has all of its earlier buckets and this one, and the stay's version lacks this
+      // one.
+      has_more(owners, earlier, previous[at], at)
+      has_more(earlier, owners, earlier[at], at)
+      prove after_returns(previous, counts, stays) == owners.with_item_at(at, earlier[at])
+    } else {
+      prove after_returns(previous, counts, stays) == owners
+    }
+  }
+}
+
+proof fn has_more(more: [Text], fewer: [Text], name: Text, extra: Int) {
+  require more.size == fewer.size and every at, owner in fewer { owner != name or more[at] == name }
+  claim more.count_of(name) >= fewer.count_of(name)
+  claim if 0 <= extra < more.size and more[extra] == name and fewer[extra] != name {
+    more.count_of(name) > fewer.count_of(name)
+  }
+
+  if more.size > 0 {
+    has_more(more[..more.size - 1], fewer[..more.size - 1], name, extra)
+  }
+}
+
+proof fn returns_stop_at_counts(previous: [Text], counts: Counts, stays: [Stay], done: Int) {
+  require 0 <= done <= stays.size
+    and has_counts(after_returns(previous, counts, stays[..done]), counts)
+  claim after_returns(previous, counts, stays) == after_returns(previous, counts, stays[..done])
+
+  if done < stays.size {
+    prove stays[..stays.size - 1][..done] == stays[..done]
+    returns_stop_at_counts(previous, counts, stays[..stays.size - 1], done)
+  }
+}

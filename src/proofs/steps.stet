@@ -33,3 +33,47 @@ spec fn has_stays_below(stays: [Stay], histories: List<History>, end: Int) -> Bo
     bucket >= end or every at in 1..entries.size { stays.has(stay_before(at, entries, bucket)) }
   }
 }
+
+// The stays that a step ended come before all others.
+pub proof fn the_last_step_comes_first(
+  stays: List<Stay>,
+  later: List<History>,
+  earlier: List<History>,
+  before: [Text],
+  after: [Text],
+) {
+  spec step = last_step(earlier) + 1
+
+  require lead_to(earlier, before)
+    and is_added(later, earlier, before, after, last_step(earlier) + 1, after.size)
+  require are_past_stays(stays, later)
+
+  claim placement.starts_by_undoing(stays, before, after)
+
+  prove every stay in stays {
+    stay.ended < step
+      or (stay.ended == step
+        and before.get(stay.bucket) == stay.version
+        and after.get(stay.bucket) != stay.version)
+  } by {
+    prove is_past_stay(stay, later)
+    prove history.is_sound(earlier[stay.bucket], before[stay.bucket])
+    prove every entry in earlier[stay.bucket] { entry.step < step }
+  }
+
+  count = stays.find_where(stay => stay.ended < step) else stays.size
+  prove every at, stay in stays { (stay.ended == step) == (at < count) }
+  prove placement.are_undoing(stays[..count], before, after)
+  prove every bucket, owner in before {
+    after[bucket] == owner or any stay in stays[..count] { stay.bucket == bucket }
+  } by {
+    if after[bucket] != owner {
+      prove earlier[bucket].size > 0
+      ended = stay_before(later[bucket].size - 1, later[bucket], bucket)
+      prove stays.has(ended) and ended.ended == step
+      prove stays[..count].has(ended)
+    }
+  }
+
+  prove placement.cover_moves(stays[..count], before, after)
+}
