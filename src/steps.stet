@@ -228,3 +228,21 @@ spec fn comes_first(a: Stay, b: Stay) -> Bool {
     a.bucket < b.bucket
   }
 }
+
+// With the next lemma, this says that a step is always looked up with the owners that it saved.
+pub proof fn the_last_step_has_the_present_owners(histories: List<History>, owners: [Text]) {
+  require lead_to(histories, owners)
+  claim if owners_at(histories, last_step(histories)) returns found { found == owners }
+
+  prove every entries in histories { up_to(entries, last_step(histories)) == entries }
+}
+
+pub proof fn a_kept_step_keeps_its_owners(later: List<History>, earlier: List<History>, step: Int) {
+  require are_rising(later)
+    and are_rising(earlier)
+    and extends(later, earlier)
+    and step <= last_step(earlier)
+  claim if owners_at(later, step) returns now and owners_at(earlier, step) returns then {
+    now == then
+  }
+}
