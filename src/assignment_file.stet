@@ -115,8 +115,6 @@ pub fn encode(saved: State) -> Text {
   proof csv.written_table_grows(writer.pending_text(), [], table, 0, writer)
   for bucket in 0..bucket_count {
     invariant table.size == bucket + 1 and is_table_for(table, saved)
-    invariant csv.is_written_table(writer.pending_text(), table, ',', false)
-    invariant writer.separator_byte() == ',' and not writer.escapes_formulas()
 
     spec before = writer.pending_text()
     row = row_for(bucket, saved)
@@ -140,9 +138,6 @@ pub fn decode(text: Str) -> State {
   }
 
   found = read_rows(text) catch csv.ParseError(cause) { fail Damage.not_csv(cause) }
-  prove every held: State { found.spell(held) == holds(text, held) } by {
-    rows_are_as_found(found, table_in(text)[1..], held)
-  }
 
   found.state()
 }

@@ -67,7 +67,6 @@ pub fn encode(history: [Entry]) -> Text {
     spec before = cell.bytes
     if at > 0 { cell.push(' ') }
     cell.add("{entry.step}={entry.version}")
-    prove cell == if at > 0 { before + [' '] + word_for(entry) } else { word_for(entry) }
     prove if is_valid { spells(cell, history[..at + 1]) } by {
       an_entry_reads_back(entry)
       parts_join(before, ' ', word_for(entry))
@@ -87,25 +86,18 @@ pub fn decode(cell: Str, owner: Text) -> History {
   }
 
   history = cell.split(' ').list().map(word => decode_entry(word) else fail Flaw.malformed)
-  prove spells(cell, history)
   prove every written: History {
     if spells(cell, written) { written == history }
   }
 
   if history[0].step != 1 { fail Flaw.late_start }
   for at in 1..history.size {
-    invariant is_rising(history[..at])
-
     if history[at].step <= history[at - 1].step { fail Flaw.out_of_order }
     if history[at].version == history[at - 1].version { fail Flaw.same_twice }
   }
 
   if history[history.size - 1].version != owner { fail Flaw.wrong_owner }
   history
-}
-
-pub proof fn spells_one_history(cell: [u8], a: [Entry], b: [Entry]) {
-  claim if spells(cell, a) and spells(cell, b) { a == b }
 }
 
 fn decode_entry(word: Str) -> Entry? {

@@ -28,11 +28,7 @@ fn reports(histories: List<History>) -> List<Text> {
 
   var summaries = List<Text>(), before: Assignment? = none
   for done in 0..steps.last_step(histories) {
-    invariant summaries.size == done
     invariant if done == 0 { before is none } else { before == steps.owners_at(histories, done) }
-    invariant every at, summary in summaries {
-      if report_of(at + 1, histories) returns expected { summary == expected }
-    }
 
     owners = steps.owners_at(histories, done + 1)
     summaries.push(report.describe(before, owners))

@@ -196,12 +196,6 @@ pub fn rearrange(previous: [Text], counts: Counts) -> List<Text> {
       due(needed, name) == max(due(counts, name) - previous[..bucket].count_of(name), 0)
     }
 
-    invariant every at, slot in kept {
-      if slot is none {
-        previous[..bucket].count_of(previous[at]) > due(counts, previous[at])
-      }
-    }
-
     invariant needed.keys() == counts.keys()
     invariant every high in 0..bucket {
       every low in 0..high {

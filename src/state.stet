@@ -85,7 +85,6 @@ pub fn next(wanted: [Weight], previous: State?, track: Bool) -> State {
           before.owners,
           result.owners,
           steps.last_step(earlier) + 1,
-          result.owners.size,
         )
         and steps.last_step(later) == steps.last_step(earlier) + Int(before.owners != result.owners)
     } else {

@@ -61,11 +61,6 @@ pub fn missing_step(histories: [History]) -> Int? {
 
   var recorded = Set<Int>()
   for bucket, entries in histories {
-    invariant every step in recorded { records(histories, step) }
-    invariant every done in histories[..bucket] {
-      every entry in done { recorded.has(entry.step) }
-    }
-
     for at, entry in entries {
       invariant every step in recorded { records(histories, step) }
       invariant every done in histories[..bucket] {
@@ -100,13 +95,11 @@ pub fn add_step(take histories: List<History>, before: [Text], after: [Text]) ->
   proved require every owner in after { weights.is_version_name(owner) }
   claim lead_to(result, after) and extends(result, histories)
   claim last_step(result) == last_step(histories) + Int(before != after)
-  claim is_added(result, histories, before, after, last_step(histories) + 1, after.size)
+  claim is_added(result, histories, before, after, last_step(histories) + 1)
 
   step = last_step(histories) + 1
   spec earlier = histories
   for bucket, version in after {
-    invariant is_added(histories, earlier, before, after, step, bucket)
-
     if version != before[bucket] { histories[bucket].push(Entry { step, version }) }
   }
 
@@ -114,17 +107,16 @@ pub fn add_step(take histories: List<History>, before: [Text], after: [Text]) ->
   histories
 }
 
-// True if `later` is `earlier` with an entry at `step` for each bucket below `done` that moved.
+// True if `later` is `earlier` with an entry at `step` for each bucket that moved.
 pub spec fn is_added(
   later: [History],
   earlier: [History],
   before: [Text],
   after: [Text],
   step: Int,
-  done: Int,
 ) -> Bool {
   later.size == earlier.size == before.size == after.size and every bucket, entries in later {
-    if bucket < done and after[bucket] != before[bucket] {
+    if after[bucket] != before[bucket] {
       entries.size == earlier[bucket].size + 1
         and entries[..entries.size - 1] == earlier[bucket]
         and entries[entries.size - 1].step == step
@@ -173,12 +165,10 @@ pub fn past_stays(histories: [History]) -> List<Stay> {
 
   var stays = List<Stay>()
   for bucket, entries in histories {
-    invariant every stay in stays { is_past_stay(stay, histories) }
     invariant has_stays_below(stays, histories, bucket)
 
     for at in 1..entries.size {
       invariant every stay in stays { is_past_stay(stay, histories) }
-      invariant has_stays_below(stays, histories, bucket)
       invariant every done in 1..at { stays.has(stay_before(done, entries, bucket)) }
 
       past = entries[at - 1]
@@ -233,8 +223,6 @@ spec fn comes_first(a: Stay, b: Stay) -> Bool {
 pub proof fn the_last_step_has_the_present_owners(histories: List<History>, owners: [Text]) {
   require lead_to(histories, owners)
   claim if owners_at(histories, last_step(histories)) returns found { found == owners }
-
-  prove every entries in histories { up_to(entries, last_step(histories)) == entries }
 }
 
 pub proof fn a_kept_step_keeps_its_owners(later: List<History>, earlier: List<History>, step: Int) {

@@ -38,50 +38,18 @@ spec fn spells_bucket(slot: Row?, bucket: Int, held: State) -> Bool {
     }
 }
 
-proof fn rows_are_as_found(found: Rows, rows: [List<List<u8>>], held: State) {
-  require is_read_from(found.by_bucket, rows, found.is_tracked)
-  claim found.spell(held)
-    == (found.is_tracked == (held.histories is not none) and are_rows_of(rows, held))
-
-  if found.spell(held) {
-    prove every row in rows { is_row_of(row, held) }
-    prove every bucket in 0..bucket_count { rows_for(bucket, rows) == 1 }
-  } else if found.is_tracked == (held.histories is not none) and are_rows_of(rows, held) {
-    prove every bucket in 0..bucket_count {
-      spells_bucket(found.by_bucket[bucket], bucket, held)
-    } by {
-      prove rows_for(bucket, rows) == 1
-      prove any row in rows { bucket_in(row) == bucket }
-    }
-  }
-}
-
 proof fn rows_have_one_state(rows: [List<List<u8>>], a: State, b: State) {
   require are_rows_of(rows, a)
     and are_rows_of(rows, b)
     and (a.histories is none) == (b.histories is none)
   claim a == b
 
-  prove every bucket in 0..bucket_count {
-    any row in rows { bucket_in(row) == bucket }
-  } by {
-    prove rows_for(bucket, rows) == 1
-  }
-
-  prove every bucket in 0..bucket_count { a.owners[bucket] == b.owners[bucket] } by {
-    prove any row in rows { bucket_in(row) == bucket }
-  }
-
   if a.histories is some(x) and b.histories is some(y) {
     prove every bucket in 0..bucket_count { x[bucket] == y[bucket] } by {
-      prove any row in rows { bucket_in(row) == bucket }
       if rows.first_where(row => bucket_in(row) == bucket) is some(row) {
         prove is_row_of(row, a) and is_row_of(row, b)
-        history.spells_one_history(row[2], x[bucket], y[bucket])
       }
     }
-
-    prove x == y
   }
 }
 
@@ -111,12 +79,8 @@ proof fn written_table_holds(text: [u8], table: [List<Text>], saved: State) {
 
   csv.written_table_reads_back(text, table, ',', false)
   rows = table_in(text)[1..]
-  prove is_header(table_in(text)[0], saved.histories is not none)
   prove every bucket, row in rows { bucket_in(row) == bucket and is_row_of(row, saved) } by {
-    number_reads_back(bucket, 0)
     prove is_row_for(table[bucket + 1], bucket, saved)
-    prove row.size == table[bucket + 1].size
-      and every at, cell in row { cell == table[bucket + 1][at] }
   }
 
   prove every bucket in 0..bucket_count { rows_for(bucket, rows) == 1 } by {

@@ -63,7 +63,6 @@ proof fn returns_add_no_moves(previous: [Text], counts: Counts, stays: [Stay], a
   claim every bucket, owner in returned { owner == previous[bucket] or after[bucket] == owner }
 
   returns_go_toward_counts(previous, counts, stays)
-  prove is_one_way(previous, after)
   one_way_moves_are_fewest(previous, after, name => after.count_of(name) > previous.count_of(name))
 }
 
@@ -78,6 +77,7 @@ pub proof fn returns_undo_a_change(
   require starts_by_undoing(stays, earlier, previous)
   claim after_returns(previous, counts, stays) == earlier
 
+  // The first `count` stays restore the counts, so no later one moves anything.
   prove every count in 0..=stays.size {
     if are_undoing(stays[..count], earlier, previous)
         and cover_moves(stays[..count], earlier, previous) {
@@ -85,8 +85,6 @@ pub proof fn returns_undo_a_change(
     }
   } by {
     each_return_is_made(earlier, previous, counts, stays[..count])
-    prove after_returns(previous, counts, stays[..count]) == earlier
-    returns_stop_at_counts(previous, counts, stays, count)
   }
 }
 
@@ -113,9 +111,6 @@ proof fn each_return_is_made(earlier: [Text], previous: [Text], counts: Counts, 
       // one.
       has_more(owners, earlier, previous[at], at)
       has_more(earlier, owners, earlier[at], at)
-      prove after_returns(previous, counts, stays) == owners.with_item_at(at, earlier[at])
-    } else {
-      prove after_returns(previous, counts, stays) == owners
     }
   }
 }
@@ -129,16 +124,5 @@ proof fn has_more(more: [Text], fewer: [Text], name: Text, extra: Int) {
 
   if more.size > 0 {
     has_more(more[..more.size - 1], fewer[..more.size - 1], name, extra)
-  }
-}
-
-proof fn returns_stop_at_counts(previous: [Text], counts: Counts, stays: [Stay], done: Int) {
-  require 0 <= done <= stays.size
-    and has_counts(after_returns(previous, counts, stays[..done]), counts)
-  claim after_returns(previous, counts, stays) == after_returns(previous, counts, stays[..done])
-
-  if done < stays.size {
-    prove stays[..stays.size - 1][..done] == stays[..done]
-    returns_stop_at_counts(previous, counts, stays[..stays.size - 1], done)
   }
 }

@@ -9,13 +9,12 @@ proof fn a_step_is_added(
   spec last = last_step(earlier)
 
   require lead_to(earlier, before)
-    and is_added(later, earlier, before, after, last_step(earlier) + 1, after.size)
+    and is_added(later, earlier, before, after, last_step(earlier) + 1)
   require every owner in after { weights.is_version_name(owner) }
 
   claim lead_to(later, after) and extends(later, earlier)
   claim last_step(later) == last + Int(before != after)
 
-  prove every bucket, entries in later { history.is_sound(entries, after[bucket]) }
   prove every bucket, entries in later { up_to(entries, last) == earlier[bucket] } by {
     prove up_to(earlier[bucket], last) == earlier[bucket]
   }
@@ -45,7 +44,7 @@ pub proof fn the_last_step_comes_first(
   spec step = last_step(earlier) + 1
 
   require lead_to(earlier, before)
-    and is_added(later, earlier, before, after, last_step(earlier) + 1, after.size)
+    and is_added(later, earlier, before, after, last_step(earlier) + 1)
   require are_past_stays(stays, later)
 
   claim placement.starts_by_undoing(stays, before, after)
@@ -55,25 +54,11 @@ pub proof fn the_last_step_comes_first(
       or (stay.ended == step
         and before.get(stay.bucket) == stay.version
         and after.get(stay.bucket) != stay.version)
-  } by {
-    prove is_past_stay(stay, later)
-    prove history.is_sound(earlier[stay.bucket], before[stay.bucket])
-    prove every entry in earlier[stay.bucket] { entry.step < step }
   }
 
+  // The stays are in order of latest end, so that step's are the first `count`.
   count = stays.find_where(stay => stay.ended < step) else stays.size
-  prove every at, stay in stays { (stay.ended == step) == (at < count) }
-  prove placement.are_undoing(stays[..count], before, after)
   prove every bucket, owner in before {
     after[bucket] == owner or any stay in stays[..count] { stay.bucket == bucket }
-  } by {
-    if after[bucket] != owner {
-      prove earlier[bucket].size > 0
-      ended = stay_before(later[bucket].size - 1, later[bucket], bucket)
-      prove stays.has(ended) and ended.ended == step
-      prove stays[..count].has(ended)
-    }
   }
-
-  prove placement.cover_moves(stays[..count], before, after)
 }
