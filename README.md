@@ -6,10 +6,11 @@ the weights change.
 ## Running it
 Build it with `stet release -o out/buckets`, and put out/ on your PATH.
 
-    buckets [--previous FILE [--overwrite]] --out FILE VERSION=WEIGHT...
+    buckets [--track] [--previous FILE [--overwrite]] --out FILE VERSION=WEIGHT...
+    buckets --log FILE
 
-`--previous` and `--out` can each be given only once. A weight that starts with a dash goes after
-`--`.
+`--previous`, `--out` and `--log` can each be given only once. A weight that starts with a dash goes
+after `--`.
 
 Start a rollout, and then widen it:
 
@@ -31,7 +32,7 @@ Start a rollout, and then widen it:
     9999 stable -> probe
 
 To look at a change before it goes live, give `--out` another file. To be able to undo a change
-exactly, keep a copy of the file.
+exactly, keep a copy of the file, or track it.
 
 Moves are always counted from `--previous`. So a change is refused unless `--out` is missing or
 empty, holds the same assignment as `--previous`, or already holds the new one, as when a run is
@@ -50,15 +51,44 @@ no effect.
 - **Ties** favor the name that comes first in byte order.
 - **The minimum** of one bucket is covered by whichever version is furthest above its exact share
   and has more than one. That repeats for each bucket that's needed.
-- **A version that shrinks** gives up its highest buckets. They go to the versions that grow, in
-  order of name.
+- **A version that shrinks** gives up its highest buckets, after any returns in a tracked file. They
+  go to the versions that grow, in order of name.
 
 | Exit code | Meaning |
 |-|-|
 | 1 | The request is impossible: a version is listed twice, no weight is positive, or more than 10,000 are. |
-| 2 | An argument or the previous file is wrong, or `--out` holds something that this run may not replace. |
+| 2 | An argument, the previous file or the `--log` file is wrong, or `--out` holds something that this run may not replace. |
 | 3 | The file may not have been saved. |
-| 4 | The file was saved, but the report couldn't be printed. |
+| 4 | The file was saved, but the report couldn't be printed. Or the log couldn't be. |
+
+## Tracking
+Add `--track` once, and the file remembers each bucket's owners. If `--previous` is tracked, so is the
+result. The header is `bucket,version,history`, and a history has each owner with the step at which
+it got the bucket:
+
+    7500,v1,1=v1 3=v2 4=v1
+
+Step 1 is the first assignment, or the plain `--previous` that tracking started from. Each run that
+moves buckets adds a step. A file is damaged if a history is malformed, doesn't start at step 1, has
+steps that don't rise, has the same version twice running or doesn't end with its row's version, or
+if a step below the last is in no history.
+
+**Returns come first.** Every entry but a history's last is a past stay. They're taken by latest end,
+then earliest beginning, then lowest bucket. The bucket goes back to that stay's version if it hasn't
+moved yet in this run, its owner still has too many, and that version still has too few. So changing
+the weights straight back restores every bucket, and a relaunched version gets its old buckets first,
+where their owners are shrinking.
+
+**Going back several steps at once needn't restore every bucket,** since no more move than the counts
+require. If c takes over b's buckets, and b then gets others from a, going back to the first weights
+leaves b with those others.
+
+**Steps are kept.** Besides the check on owners above, a run is refused if it would drop or alter a
+step that `--out` records, as saving a plain file over a tracked one would. With `--previous`,
+`--overwrite` lets it go ahead.
+
+`buckets --log FILE` prints each step's number and report, oldest first, and writes nothing. A plain
+file has just step 1. It takes no weight or other option.
 
 ## What's proved
 These hold for any input, unless the program panics or runs out of memory. They rely on the claims
@@ -84,24 +114,40 @@ of Stet's own libraries, such as those for big numbers and CSV.
 - Weights are refused as impossible in just the three cases in the table above.
 
 **Which buckets move**
-- No assignment with the same counts would move fewer buckets.
-- No version gives up a bucket and keeps a higher one. The buckets that move go, from lowest to
-  highest, to versions in order of name. A first assignment is in order of name too.
+- History never changes the counts, and with or without it, no assignment with the same counts would
+  move fewer buckets.
+- The returns are just those that the rule above gives.
+- Apart from returns, no version gives up a bucket and keeps a higher one, and the buckets that move
+  go, from lowest to highest, to versions in order of name. A first assignment is in order of name
+  too.
+- If a run makes an assignment, a tracked run changes the weights and the next changes them back,
+  every bucket has the owner that the first run gave it.
+
+**The steps**
+- The result is tracked just if `--track` is given or the previous file is tracked. It has the previous
+  file's steps as they were, and one more just if a bucket moved, with exactly those moves.
+- Unless `--overwrite` comes with `--previous`, every step that `--out` was found to record is kept as
+  it was.
+- The log has one report for each step, which is that of the change from the owners after the step
+  before it. Step 1's is that of a first assignment. Later steps never change the owners that are
+  found for an earlier one.
 
 **The file**
 - A previous file's text is accepted just if it's CSV with the header, exactly one row with a valid
-  name for each bucket, and no other row. Each bucket is read with the owner in its row. A file
-  that's cut short inside its very last name still meets that.
-- The text that's made for saving reads back as exactly the owners that were allocated.
+  name for each bucket, and no other row, and any histories have none of the damage listed above.
+  Each bucket is read with the owner and history in its row. A file that's cut short inside its very
+  last cell may still meet that.
+- The text that's made for saving reads back as exactly the owners and histories that were made.
 - Without a previous assignment, a request is refused if what `--out` was found to hold is neither
-  empty nor the same text, even with `--overwrite`.
+  empty nor the same text, even with `--overwrite`. With `--track`, it may instead be a sound file of
+  the same owners that would lose no step.
 - With one, a possible request goes ahead just if `--overwrite` is given, or `--out` was found to be
-  missing, empty, or a sound file of the previous assignment or the new one.
+  missing, empty, or a sound file of the previous owners or the new ones that would lose no step.
 - Impossible weights are refused as impossible, whatever `--out` was found to hold.
 
 **The report**
 - It describes the same assignment as the text that's made for saving, and is only printed after a
-  save has succeeded.
+  save has succeeded. `--log` never writes a file.
 - Without `--overwrite`, if `--out` was found to hold an assignment, either no bucket in it changes
   owner, or the report is that of the change from it.
 - The table's cells have one row, in order of name, for each version that has a bucket before or
@@ -109,12 +155,13 @@ of Stet's own libraries, such as those for big numbers and CSV.
 - The total is the number of buckets that changed owner. The lines below it cover exactly those
   buckets, once each and in order, with their real owners.
 
-Parsing, allocating and making the file's text and the report never loop forever.
+Parsing, allocating and making the file's text, the report and the log never loop forever.
 
 ## What's only tested
 - Which characters make a name valid, in a weight or in a file. The proofs call the same functions as
   the code does.
 - Laying the table's cells out in columns, and that neighbors with the same move share a line.
+- Putting the log together from its reports, under their `Step` lines.
 - The code around the proved parts: the options, reading files and pipes, passing on the text to be
   saved and printed, the messages and the exit codes. Generated rollouts go through the whole
   command.
@@ -122,4 +169,5 @@ Parsing, allocating and making the file's text and the report never loop forever
   and that runs on the same file take turns, so that `--out` is checked as the last one left it.
 - That it doesn't panic. Any index or arithmetic that isn't proved safe is checked at run time.
 - Its speed. With 10,000 versions it takes under a second. If one of thousands of weights has 5,000
-  digits it can take seconds, and with 100,000, over a minute and a gigabyte.
+  digits it can take seconds, and with 100,000, over a minute and a gigabyte. On a year's history, of
+  500 steps and a million moves, a run takes about a second and 200 MB, and a log about two seconds.

@@ -14,7 +14,7 @@ import ./weights
 data Options {
   weights: List<Text>,  // a weight for each version, as in stable=99.5 canary=0.5
   previous: cli.File?,  // the assignment to move as few buckets from as possible
-  out: cli.File?,       // where to write the new assignment, which may be the previous file
+  out: cli.File?,       // where to write, which may be the previous file (required without --log)
   overwrite: Bool,      // with --previous, replace the --out file whatever it holds
   track: Bool,          // save each bucket's history too, so that it can go back to a past owner
   log: cli.File?,       // print every step in this file, and do nothing else

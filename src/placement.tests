@@ -97,6 +97,11 @@ test "a relaunched version gets its old buckets, where their owners are shrinkin
   expect tracked("bbaacc", ["aaaccc", "abbccc"]) == "bcabcc"
 }
 
+test "going back two steps at once needn't restore every bucket" {
+  expect tracked("aab", ["aac", "abc", "aab"]) == "aba"
+  expect tracked("aab", ["aac", "abc", "aac", "aab"]) == "aab"
+}
+
 // The ticket's words, with no sort and no running counts. `past` has the owners after each step.
 fn model_reassign(past: [List<Text>], wanted: [Text]) -> List<Text?> {
   previous = past[past.size - 1]
