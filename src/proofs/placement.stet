@@ -63,7 +63,15 @@ proof fn returns_add_no_moves(previous: [Text], counts: Counts, stays: [Stay], a
   claim every bucket, owner in returned { owner == previous[bucket] or after[bucket] == owner }
 
   returns_go_toward_counts(previous, counts, stays)
-  one_way_moves_are_fewest(previous, after, name => after.count_of(name) > previous.count_of(name))
+
+  // Returns and the later moves all go into the versions that had too few, from those that didn't.
+  prove every bucket, owner in after {
+    owner == previous[bucket]
+      or (previous.count_of(owner) < due(counts, owner)
+        and previous.count_of(previous[bucket]) > due(counts, previous[bucket]))
+  }
+
+  one_way_moves_are_fewest(previous, after, name => previous.count_of(name) < due(counts, name))
 }
 
 // Given the counts from before a change, its stays undo all of it.
