@@ -1,9 +1,11 @@
 # Notes
 
 ## Open questions about the spec
-1. Without `--previous`, the check on `--out` went by bytes, but the history ticket says that it
-   "goes by owners, whether each file is plain or tracked". Should a first assignment with `--track`
-   replace a file that has the same owners in other bytes? For now it does, if no step is lost.
+1. May `--back-to` move more buckets than the counts require? Its ticket gives each version "the
+   buckets that it had then", and doesn't name rules 4 and 15, which that can break. After
+   `a=90 b=10`, `a=90 c=10` and `a=80 b=10 c=10`, restoring step 1 would move 2,000 buckets, where
+   its counts require 1,000. For now the rules win: in just such cases, the counts come back, some
+   buckets don't, and a warning says how many.
 
 ## Rules that must always hold
 1. Each of the 10,000 buckets has exactly one owner.
@@ -24,6 +26,10 @@
 13. The log shows exactly the moves that each step made.
 14. Without `--overwrite`, no step that `--out` records is lost or altered.
 15. History never changes the counts, or makes more buckets move than they require.
+16. After going back to a step, every version has exactly as many buckets as it had after that step.
+    They're the very same buckets, unless that would break rule 4.
+17. Going back is recorded like any other change, and without `--overwrite` it loses or alters no
+    step.
 
 ## Other rules
 - The minimum of one bucket wins over the whole part. With weights 99,998, 1 and 1, the first gets
@@ -47,6 +53,7 @@
 - A previous file needn't end with a line break. So one that's cut inside its last name is accepted,
   and `v1.10` can be read as `v1.1`. So is a tracked one whose last history is cut to a sound one.
 - A step is written in plain digits, and like a bucket's number, may be read with leading zeros.
+  That goes for `--back-to` too.
 - Without `--previous`, `--out` has to be new, empty or byte for byte what would be written. With
   `--track`, it may also be any sound file of the same owners that has no step after the first.
 - A plain `--out` records no step, so only its owners count. A tracked one is never made plain
@@ -63,3 +70,8 @@
 - The report is only printed, after the save. A run that is killed between the two leaves no record
   of what moved, unless the file is tracked, and running it again in place says that nothing did.
 - `--log` may read a pipe, and exits with 4 if the log can't be printed. `--help` wins over it.
+- Going back never moves a bucket that already has its owner from that step.
+- Where going back can't restore every bucket, it takes the returns one at a time, and doesn't
+  search. So if several versions shrink and several grow, another choice might restore more.
+- `--back-to` takes its names from the file, so it can bring back one with an invisible character.
+- A wrong step or a plain `--previous` is explained as that, whatever `--out` holds.
