@@ -120,6 +120,41 @@ pub fn reassign(previous: [Text], counts: Counts, stays: [Stay]) -> List<Text> {
   owners
 }
 
+// Gives each version as many buckets as it has in `earlier`, and the same ones as far as that takes
+// no extra moves. Only a bucket whose owner differs from `earlier` can move. The returns that
+// restore one come first, and then it's as in `reassign`.
+pub fn restore(previous: [Text], earlier: [Text], stays: [Stay]) -> List<Text> {
+  proved require previous.size == earlier.size and are_within(stays, previous.size)
+
+  astray = stays.filter(stay => previous[stay.bucket] != earlier[stay.bucket])
+  returns = astray.filter(stay => stay.version == earlier[stay.bucket]) + astray
+  rearrange_astray(give_back(previous, counts_in(earlier), returns), earlier)
+}
+
+// Rearranges just the buckets whose owners differ from `earlier`, so as to have its counts.
+fn rearrange_astray(previous: [Text], earlier: [Text]) -> List<Text> {
+  proved require previous.size == earlier.size
+
+  var buckets = List<Int>(), now = List<Text>(), then = List<Text>()
+  for bucket, owner in previous {
+    if owner == earlier[bucket] { continue }
+    buckets.push(bucket)
+    now.push(owner)
+    then.push(earlier[bucket])
+  }
+
+  var owners = copy previous
+  for at, owner in rearrange(now, counts_in(then)) { owners[buckets[at]] = owner }
+  owners
+}
+
+// How many buckets each version has, in order of name.
+fn counts_in(owners: [Text]) -> Counts {
+  var counts = Counts()
+  for owner in owners.sorted() { counts.get_or_insert(owner, 0) += 1 }
+  counts
+}
+
 fn give_back(previous: [Text], counts: Counts, stays: [Stay]) -> List<Text> {
   proved require are_within(stays, previous.size)
   claim result == after_returns(previous, counts, stays)

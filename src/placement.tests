@@ -1,3 +1,4 @@
+import ./history { History }
 import ./steps
 
 // Each letter is the owner of one bucket.
@@ -150,5 +151,70 @@ test "after any steps, every bucket goes where the model puts it, and can go str
     histories = steps.add_step(histories, before, after)
     expect reassign(after, counts_of(before.sorted()), steps.past_stays(histories)) == before
     past.push(after)
+  }
+}
+
+fn histories_of(past: [List<Text>]) -> List<History> {
+  var histories = steps.start(past[0])
+  for at in 1..past.size {
+    histories = steps.add_step(histories, past[at - 1], past[at])
+  }
+
+  histories
+}
+
+// `rollout` has the owners after each step, and is taken back to its first.
+fn restored(rollout: [Str]) -> Text {
+  past = rollout.map(letters => owners_of(letters))
+  restore(past[past.size - 1], past[0], steps.past_stays(histories_of(past))).join("")
+}
+
+test "a version gets the buckets of the step that's restored, and not its latest ones" {
+  expect restored(["aaab", "aabb", "aaba", "aaaa"]) == "aaab"
+  expect restored(["abcd", "aaaa"]) == "abcd"
+}
+
+test "restoring a step moves no more buckets than its counts require" {
+  expect restored(["aab", "aac", "abc"]) == "aba"
+  expect restored(["ab", "aa", "ba"]) == "ba"
+}
+
+test "a bucket that already has its earlier owner stays, even if it's the highest or has a return" {
+  expect restored(["mgs", "sms"]) == "gms"
+  expect restored(["mgs", "mgg", "sms"]) == "gms"
+}
+
+test "the buckets that can't be restored go by their other returns, and then by the usual order" {
+  expect restored(["mmgs", "gmgs", "ssmm"]) == "gsmm"
+  expect restored(["mmgs", "ssmm"]) == "sgmm"
+  expect restored(["mmhg", "ssmm"]) == "ghmm"
+}
+
+fn count_moves(before: [Text], after: [Text]) -> Int {
+  List.filled_by(before.size, bucket => Int(before[bucket] != after[bucket])).sum()
+}
+
+fn spare(version: Text, owners: [Text], wanted: [Text]) -> Int {
+  owners.count(name => name == version) - wanted.count(name => name == version)
+}
+
+test "any step is restored as far as the fewest moves allow" (first: [Version; 7], edits: Rollout) {
+  past = [names_of(first)] + edits.map(owners => names_of(owners))
+  previous = past[past.size - 1]
+  for earlier in past {
+    owners = restore(previous, earlier, steps.past_stays(histories_of(past)))
+    fewest = Version.all.sum(version => max(spare(version.name, previous, earlier), 0))
+    expect owners.sorted() == earlier.sorted() and count_moves(previous, owners) == fewest
+    expect (owners == earlier) == (count_moves(previous, earlier) == fewest)
+
+    // With the other returns undone, none of the buckets that are still astray could go back.
+    returned =
+      List.filled_by(7, at => if owners[at] == earlier[at] { owners[at] } else { previous[at] })
+    for bucket, owner in owners {
+      if owner == earlier[bucket] { continue }
+      expect previous[bucket] != earlier[bucket]
+      expect spare(previous[bucket], returned, earlier) <= 0
+        or spare(earlier[bucket], returned, earlier) >= 0
+    }
   }
 }
