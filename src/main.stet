@@ -1,4 +1,5 @@
 // buckets [--track] [--previous FILE [--overwrite]] --out FILE VERSION=WEIGHT...
+// buckets --back-to STEP --previous FILE [--overwrite] --out FILE
 // buckets --log FILE
 
 import cli
@@ -17,9 +18,13 @@ data Options {
   out: cli.File?,       // where to write, which may be the previous file (required without --log)
   overwrite: Bool,      // with --previous, replace the --out file whatever it holds
   track: Bool,          // save each bucket's history too, so that it can go back to a past owner
+  back_to: Text?,       // in place of weights, go back to this step of a tracked --previous
   log: cli.File?,       // print every step in this file, and do nothing else
 }
-  where out is not none or log is not none, "--out is needed",
+  where back_to is none or (weights.is_empty() and log is none),
+    "--back-to can't be given with a weight or --log",
+    back_to is none or previous is not none, "--back-to needs --previous",
+    out is not none or log is not none, "--out is needed",
     log is none
       or (weights.is_empty() and previous is none and out is none and not overwrite and not track),
     "--log can't be given with a weight or another option"
@@ -28,6 +33,7 @@ Options is cli.Cli {
   weights as "VERSION=WEIGHT",
   previous as "-p --previous FILE",
   out as "-o --out FILE",
+  back_to as "--back-to STEP",
   log as "--log FILE"
 }
 
@@ -54,6 +60,57 @@ fn read_previous(path: Path) -> State { read_state(path, "the previous assignmen
 fn is_pipe(path: Path) -> Bool {
   found = io.stat(path) catch e { fail Failure { exit: :bad_input, message: "{e}" } }
   found is some(stat) and stat.kind is not :file | :folder
+}
+
+// What a run is asked to do.
+type Request = divide(wanted: List<Weight>) | go_back(step: Int)
+
+spec fn is_valid(request: Request) -> Bool {
+  if request is :divide(wanted) { state.has_valid_weights(wanted) } else { true }
+}
+
+spec fn is_possible(request: Request, previous: State?) -> Bool {
+  match request {
+    :divide(wanted) => allocation.is_possible(wanted)
+    :go_back(step) => state.has_step(previous, step)
+  }
+}
+
+fn parse_request(options: Options) -> Request {
+  claim if succeeds { is_valid(result) }
+
+  if options.back_to is some(digits) {
+    step = digits.parse_digits(10) else fail Failure {
+      exit: :bad_input,
+      message: "--back-to needs the number of a step in --previous, in plain digits",
+    }
+
+    return :go_back(step)
+  }
+
+  wanted = weights.parse(options.weights) catch e {
+    fail Failure { exit: :bad_input, message: "{e}" }
+  }
+
+  :divide(wanted)
+}
+
+fn next_state(request: Request, previous: State?, track: Bool) -> State {
+  proved require is_valid(request)
+
+  match request {
+    :divide(wanted) => state.next(wanted, previous, track) catch refusal {
+      fail Failure { exit: :impossible, message: "{refusal}" }
+    }
+    :go_back(step) => state.go_back(step, previous) catch reason {
+      message: LogLine = match reason {
+        :not_tracked => "--back-to needs a tracked --previous, and this one is plain"
+        :out_of_range(last) => "--back-to needs a step from 1 to {last}, the last in --previous"
+      }
+
+      fail Failure { exit: :bad_input, message }
+    }
+  }
 }
 
 // What to save, and what to print once it's saved.
@@ -86,25 +143,25 @@ fn find_conflict(held: [u8], previous: State?, saved: State, contents: Str) -> C
 
 // `existing` is what the --out file holds now.
 fn plan(
-  wanted: [Weight],
+  request: Request,
   previous: State?,
   existing: [u8]?,
   overwrite: Bool,
   track: Bool,
 ) -> Change {
-  proved require state.has_valid_weights(wanted)
+  proved require is_valid(request)
   claim terminates
 
   // The next run will read just what was allocated, and that's what the report describes.
   claim if succeeds {
-    saved = state.next(wanted, previous, track)
+    saved = next_state(request, previous, track)
     assignment_file.holds(result.contents, saved)
       and result.summary == report.describe(previous?.owners, saved.owners)
   }
 
   // No bucket in --out changes owner unless the report is that of the real change.
   claim if succeeds and not overwrite and existing is some(bytes) {
-    saved = state.next(wanted, previous, track)
+    saved = next_state(request, previous, track)
     every live: State {
       if assignment_file.holds(bytes, live) {
         saved.owners == live.owners or result.summary == report.describe(live.owners, saved.owners)
@@ -114,7 +171,7 @@ fn plan(
 
   // No step that --out records is lost or altered, unless --overwrite comes with --previous.
   claim if succeeds and (not overwrite or previous is none) and existing is some(bytes) {
-    saved = state.next(wanted, previous, track)
+    saved = next_state(request, previous, track)
     every live: State {
       if bytes.utf8() is not none and assignment_file.holds(bytes, live) {
         saved.keeps_steps_of(live)
@@ -130,8 +187,8 @@ fn plan(
   }
 
   claim if previous is none and track and is_in_use and existing is some(bytes) {
-    if allocation.is_possible(wanted) {
-      saved = state.next(wanted, previous, track)
+    if is_possible(request, previous) {
+      saved = next_state(request, previous, track)
       succeeds
         == (assignment_file.try_decode(bytes) is some(live)
           and live.owners == saved.owners
@@ -142,8 +199,8 @@ fn plan(
   // Without --overwrite, a change replaces the previous assignment or the new one if it keeps that
   // file's steps, and no other file.
   claim if previous is some(before) and not overwrite and is_in_use and existing is some(bytes) {
-    if allocation.is_possible(wanted) {
-      saved = state.next(wanted, previous, track)
+    if is_possible(request, previous) {
+      saved = next_state(request, previous, track)
       succeeds
         == (assignment_file.try_decode(bytes) is some(live)
           and (live.owners == before.owners or live.owners == saved.owners)
@@ -152,16 +209,15 @@ fn plan(
   }
 
   // Nothing else stops a possible request, and --out never hides that one is impossible.
-  claim if allocation.is_possible(wanted) {
+  claim if is_possible(request, previous) {
     if not is_in_use or (previous is not none and overwrite) { succeeds }
+  } else if request is :go_back(_) {
+    fails Failure { exit: :bad_input, .. }
   } else {
     fails Failure { exit: :impossible, .. }
   }
 
-  saved = state.next(wanted, previous, track) catch refusal {
-    fail Failure { exit: :impossible, message: "{refusal}" }
-  }
-
+  saved = next_state(request, previous, track)
   contents = assignment_file.encode(saved)
   prove every other: State {
     if assignment_file.holds(contents, other) { other == saved }
@@ -181,13 +237,13 @@ fn plan(
 
 // Saves the new assignment, and returns the report.
 fn reassign(
-  wanted: [Weight],
+  request: Request,
   previous_path: Path?,
   out: Path,
   overwrite: Bool,
   track: Bool,
 ) -> Text {
-  proved require state.has_valid_weights(wanted)
+  proved require is_valid(request)
 
   // A pipe is read before the turn, since it may be slow, and a turn starts again if another
   // program changes the file.
@@ -201,7 +257,7 @@ fn reassign(
   // that file, the moves are counted from what is really being replaced.
   io.update(out, existing => {
     if previous_file is some(path) { previous = read_previous(path) }
-    change = plan(wanted, previous, existing, overwrite, track)
+    change = plan(request, previous, existing, overwrite, track)
     summary = change.summary
     change.contents.into_bytes()
   }) catch io.Error(e) {
@@ -228,11 +284,9 @@ fn run(options: Options) {
   if options.log is some(file) { return print_log(file.path()) }
 
   out = options.out else panic("Options has --out unless it has --log")
-  wanted = weights.parse(options.weights) catch e {
-    fail Failure { exit: :bad_input, message: "{e}" }
-  }
-
-  summary = reassign(wanted, options.previous?.path(), out.path(), options.overwrite, options.track)
+  request = parse_request(options)
+  summary =
+    reassign(request, options.previous?.path(), out.path(), options.overwrite, options.track)
   io.write_stdout(summary) catch e {
     fail Failure {
       exit: :report_lost,

@@ -102,6 +102,27 @@ pub fn next(wanted: [Weight], previous: State?, track: Bool) -> State {
   }
 }
 
+// Why a rollout can't go back.
+pub type NoSuchStep = not_tracked | out_of_range(last: Int)
+
+pub spec fn has_step(previous: State?, step: Int) -> Bool {
+  previous is some(before)
+    and before.histories is some(histories)
+    and 1 <= step <= steps.last_step(histories)
+}
+
+// The state after going back to `step`.
+pub fn go_back(step: Int, previous: State?) -> State {
+  before = previous else fail NoSuchStep.not_tracked
+  histories = before.histories else fail NoSuchStep.not_tracked
+  last = steps.last_step(histories)
+  if step < 1 or step > last { fail NoSuchStep.out_of_range(last) }
+
+  earlier = steps.owners_at(histories, step)
+  owners = placement.restore(before.owners, earlier, steps.past_stays(histories))
+  State.tracked(owners, steps.add_step(histories, before.owners, owners))
+}
+
 fn past_stays(previous: State?) -> List<Stay> {
   claim placement.are_within(result, allocation.bucket_count)
   claim if previous is some(before) and before.histories is some(histories) {
