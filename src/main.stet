@@ -113,8 +113,9 @@ fn next_state(request: Request, previous: State?, track: Bool) -> State {
   }
 }
 
-// What to save, and what to print once it's saved.
-data Change { contents: Text, summary: Text }
+// What to save, and what to print once it's saved. `unrestored` is how many buckets going back
+// couldn't give their earlier owners.
+data Change { contents: Text, summary: Text, unrestored: Int }
 
 // Why --out can't be replaced.
 table Conflict   | message: LogLine {
@@ -232,22 +233,24 @@ fn plan(
     fail Failure { exit: :bad_input, message: conflict.message }
   }
 
-  Change { contents, summary: report.describe(previous?.owners, saved.owners) }
+  summary = report.describe(previous?.owners, saved.owners)
+  unrestored = if request is :go_back(step) { saved.count_changed_since(step) } else { 0 }
+  Change { contents, summary, unrestored }
 }
 
-// Saves the new assignment, and returns the report.
+// Saves the new assignment, and returns the report and the number of unrestored buckets.
 fn reassign(
   request: Request,
   previous_path: Path?,
   out: Path,
   overwrite: Bool,
   track: Bool,
-) -> Text {
+) -> (Text, Int) {
   proved require is_valid(request)
 
   // A pipe is read before the turn, since it may be slow, and a turn starts again if another
   // program changes the file.
-  var previous: State? = none, previous_file = previous_path, summary = ""
+  var previous: State? = none, previous_file = previous_path, summary = "", unrestored = 0
   if previous_path is some(path) and is_pipe(path) {
     previous = read_previous(path)
     previous_file = none
@@ -259,12 +262,13 @@ fn reassign(
     if previous_file is some(path) { previous = read_previous(path) }
     change = plan(request, previous, existing, overwrite, track)
     summary = change.summary
+    unrestored = change.unrestored
     change.contents.into_bytes()
   }) catch io.Error(e) {
     fail Failure { exit: :write_failed, message: "the assignment may not have been saved: {e}" }
   }
 
-  summary
+  (summary, unrestored)
 }
 
 fn print_log(path: Path) {
@@ -274,8 +278,8 @@ fn print_log(path: Path) {
 }
 
 fn run(options: Options) {
-  // A report is only printed once the file is saved, --log saves nothing, and nothing else prints
-  // or writes a file.
+  // A report is only printed once the file is saved, --log saves nothing, and nothing else goes
+  // to standard output or writes a file.
   claim before io.write_stdout(_) { options.log is not none or io.update returned _ }
   claim if options.log is not none { io.update never called }
   claim never uses Console except [io.write_stdout]
@@ -285,13 +289,19 @@ fn run(options: Options) {
 
   out = options.out else panic("Options has --out unless it has --log")
   request = parse_request(options)
-  summary =
+  (summary, unrestored) =
     reassign(request, options.previous?.path(), out.path(), options.overwrite, options.track)
   io.write_stdout(summary) catch e {
     fail Failure {
       exit: :report_lost,
       message: "the assignment was saved, but the report is incomplete: {e}",
     }
+  }
+
+  if unrestored > 0 {
+    Log.line(
+      "buckets: --back-to restored the counts, but left {unrestored} of the buckets with another owner than at that step, since no more move than the counts require"
+    )
   }
 }
 

@@ -775,3 +775,36 @@ test "--back-to is refused unless it alone names a step of a tracked file" with 
     expect run_command("--help").stdout.contains("\n  --back-to STEP ")
   })
 }
+
+// Giving b its own buckets again would move 2,000.
+test "going back moves no more than the counts require, and warns if that isn't exact"
+    with scenarios {
+  with_tool(() => {
+    expect run_command("--track -o out a=90 b=10").exit_code == 0
+    expect run_command("-p out -o out a=90 c=10").exit_code == 0
+    expect run_command("-p out -o out a=80 b=10 c=10").exit_code == 0
+
+    warning = "buckets: --back-to restored the counts, but left 2000 of the buckets with another "
+      + "owner than at that step, since no more move than the counts require\n"
+    expect run_command("--back-to 1 -p out -o out") == CommandResult {
+      stdout: "version  before  after\na          8000   9000\nb          1000   1000\nc          1000      0\n"
+        + "\n1000 of 10000 buckets moved.\n9000-9999 c -> a\n",
+      stderr: warning,
+    }
+
+    saved = tracked_file_of([("1=a", 8000), ("1=a 3=b", 1000), ("1=b 2=c 4=a", 1000)])
+    expect read_file("out") == saved
+
+    // The counts are now right, so nothing moves.
+    expect run_command("--back-to 1 -p out -o out").stderr == warning
+    expect read_file("out") == saved
+
+    // Each step by itself can be undone exactly.
+    for step in [3, 2, 1] {
+      ran = run_command("--back-to {step} -p out -o out")
+      expect ran.exit_code == 0 and ran.stderr == ""
+    }
+
+    expect saved_owners("out")[9000..].all(cells => cells.starts_with("b,"))
+  })
+}

@@ -53,6 +53,16 @@ pub fn State.keeps_steps_of(self, live: State) -> Bool {
   @histories is some(histories) and steps.keeps_steps(histories, recorded)
 }
 
+// How many buckets have another owner than they had after `step`.
+pub fn State.count_changed_since(self, step: Int) -> Int {
+  var changed = 0
+  for bucket, owner in steps.owners_at(@all_histories(), step) {
+    if owner != @owners[bucket] { changed += 1 }
+  }
+
+  changed
+}
+
 // The state after a run with these weights.
 pub fn next(wanted: [Weight], previous: State?, track: Bool) -> State {
   proved require has_valid_weights(wanted)
