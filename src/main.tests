@@ -808,3 +808,56 @@ test "going back moves no more than the counts require, and warns if that isn't 
     expect saved_owners("out")[9000..].all(cells => cells.starts_with("b,"))
   })
 }
+
+fn tracked_back_at_5_percent() -> Text {
+  tracked_file_of([("1=canary", 500), ("1=stable", 7500), ("1=stable 2=canary 3=stable", 2000)])
+}
+
+test "going back checks --out like any other change" with scenarios {
+  set_time_limit(120s)
+  with_tool(() => {
+    scenarios.write_file("copy", tracked_at_25_percent())
+    for contents in ["", at_5_percent(), at_25_percent(), tracked_back_at_5_percent()] {
+      scenarios.write_file("out", contents)
+      expect run_command("--back-to 1 -p copy -o out").exit_code == 0
+      expect read_file("out") == tracked_back_at_5_percent()
+    }
+
+    two_steps_on = tracked_back_at_5_percent()
+      .replace(",stable,1=stable 2=canary 3=stable", ",canary,1=stable 2=canary 3=stable 4=canary")
+    for (contents, message) in [
+      (at_50_percent(), "doesn't hold the previous assignment"),
+      (two_steps_on, loses_steps),
+    ] {
+      scenarios.write_file("out", contents)
+      ran = run_command("--back-to 1 -p copy -o out")
+      expect ran.exit_code == 2 and ran.stdout == "" and ran.stderr.contains(message)
+      expect read_file("out") == contents
+
+      expect run_command("--back-to 1 --overwrite -p copy -o out").exit_code == 0
+      expect read_file("out") == tracked_back_at_5_percent()
+    }
+
+    expect read_file("copy") == tracked_at_25_percent()
+  })
+}
+
+test "whatever fails while going back, the file is the old one or the new one" with scenarios {
+  set_time_limit(120s)
+  with_tool(() => {
+    scenarios.write_file("live", tracked_at_25_percent())
+    check_all_or_nothing("--back-to 1 -p live -o live")
+  })
+}
+
+// Step 3 only exists once the other run has made it.
+test "going back takes its turn with other runs" with scenarios {
+  set_time_limit(120s)
+  with_tool(() => {
+    scenarios.write_file("live", tracked_at_25_percent())
+    check_concurrent(
+      "--back-to 1 -p live -o live",
+      "-p live -o live {each("--back-to 3", "next=1")}",
+    )
+  })
+}

@@ -33,3 +33,11 @@ grep -qx '5000-7499 v100 -> v7' relaunch
 # The log has grown by just those reports, and can be read from a pipe.
 cat live.csv | timed --log /dev/stdin > after.log
 { cat before.log; printf '\nStep 502\n'; cat back; printf '\nStep 503\n'; cat relaunch; } | cmp - after.log
+
+# Going back a whole year moves every bucket, and from there any step can be had again, by a pipe too.
+timed --back-to 1 -p live.csv -o live.csv > first
+grep -qx '10000 of 10000 buckets moved.' first
+cat live.csv | timed --back-to 249 -p /dev/stdin -o live.csv > middle
+[ "$(grep -e '->' middle | xargs)" = '0-7499 v0 -> v49 7500-9999 v0 -> v50' ]
+timed --log live.csv > last.log
+{ cat after.log; printf '\nStep 504\n'; cat first; printf '\nStep 505\n'; cat middle; } | cmp - last.log
