@@ -97,6 +97,13 @@ fn parse_request(options: Options) -> Request {
 
 fn next_state(request: Request, previous: State?, track: Bool) -> State {
   proved require is_valid(request)
+  claim succeeds == is_possible(request, previous)
+  claim if succeeds {
+    match request {
+      :divide(wanted) => result == state.next(wanted, previous, track)
+      :go_back(step) => result == state.go_back(step, previous)
+    }
+  }
 
   match request {
     :divide(wanted) => state.next(wanted, previous, track) catch refusal {

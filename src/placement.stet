@@ -19,6 +19,17 @@ pub spec fn has_counts(owners: [Text], counts: Counts) -> Bool {
   every version: Text { owners.count_of(version) == due(counts, version) }
 }
 
+pub spec fn same_counts(a: [Text], b: [Text]) -> Bool {
+  every version: Text { a.count_of(version) == b.count_of(version) }
+}
+
+// True if each bucket that has its `earlier` owner in `before` still has it in `after`.
+pub spec fn keeps_matches(before: [Text], earlier: [Text], after: [Text]) -> Bool {
+  before.size == earlier.size == after.size and every bucket, owner in earlier {
+    if before[bucket] == owner { after[bucket] == owner }
+  }
+}
+
 // The number of buckets that change owner.
 pub spec fn moves(before: [Text], after: [Text]) -> Int {
   range_list(0, before.size).count(bucket => before.get(bucket) != after.get(bucket))
@@ -101,6 +112,14 @@ pub spec fn cover_moves(stays: [Stay], earlier: [Text], previous: [Text]) -> Boo
   }
 }
 
+// True if each bucket whose owner has changed since `earlier` has a stay with its owner from then.
+pub spec fn offer_returns(stays: [Stay], earlier: [Text], previous: [Text]) -> Bool {
+  every bucket, owner in earlier {
+    previous.get(bucket) == owner
+      or any stay in stays { stay.bucket == bucket and stay.version == owner }
+  }
+}
+
 // Returns come first, in the order of `stays`, and `rearrange` makes any moves that are still
 // needed.
 pub fn reassign(previous: [Text], counts: Counts, stays: [Stay]) -> List<Text> {
@@ -125,33 +144,97 @@ pub fn reassign(previous: [Text], counts: Counts, stays: [Stay]) -> List<Text> {
 // restore one come first, and then it's as in `reassign`.
 pub fn restore(previous: [Text], earlier: [Text], stays: [Stay]) -> List<Text> {
   proved require previous.size == earlier.size and are_within(stays, previous.size)
+  claim result.size == previous.size and same_counts(result, earlier)
+  claim is_one_way(previous, result) and moves_fewest(previous, result)
+  claim keeps_matches(previous, earlier, result)
+
+  // It's exact whenever that takes no extra moves.
+  claim if moves_fewest(previous, earlier) and offer_returns(stays, earlier, previous) {
+    result == earlier
+  }
 
   astray = stays.filter(stay => previous[stay.bucket] != earlier[stay.bucket])
-  returns = astray.filter(stay => stay.version == earlier[stay.bucket]) + astray
-  rearrange_astray(give_back(previous, counts_in(earlier), returns), earlier)
+  restoring = astray.filter(stay => stay.version == earlier[stay.bucket])
+  spec first = restoring
+  ranked = restoring + astray
+  counts = counts_in(earlier)
+  owners = rearrange_astray(give_back(previous, counts, ranked), earlier)
+  proof returns_add_no_moves(previous, counts, ranked, owners)
+  proof only_stays_move(previous, counts, ranked)
+  prove if moves_fewest(previous, earlier) and offer_returns(stays, earlier, previous) {
+    after_returns(previous, counts, ranked) == earlier
+  } by {
+    fewest_moves_are_one_way(previous, earlier, owners)
+    prove ranked[..first.size] == first
+    prove are_undoing(first, earlier, previous) and cover_moves(first, earlier, previous)
+    returns_undo_a_change(earlier, previous, counts, ranked)
+  }
+
+  owners
 }
 
 // Rearranges just the buckets whose owners differ from `earlier`, so as to have its counts.
 fn rearrange_astray(previous: [Text], earlier: [Text]) -> List<Text> {
   proved require previous.size == earlier.size
+  claim result.size == previous.size and same_counts(result, earlier)
+  claim is_one_way(previous, result) and keeps_matches(previous, earlier, result)
 
   var buckets = List<Int>(), now = List<Text>(), then = List<Text>()
   for bucket, owner in previous {
+    invariant buckets.size == now.size == then.size
+    invariant every at, listed in buckets {
+      0 <= listed < bucket and now[at] == previous[listed] and previous[listed] != earlier[listed]
+    }
+
+    invariant every high in 0..buckets.size {
+      every low in 0..high { buckets[low] < buckets[high] }
+    }
+
+    invariant every name: Text {
+      now.count_of(name) - then.count_of(name)
+        == previous[..bucket].count_of(name) - earlier[..bucket].count_of(name)
+    }
+
     if owner == earlier[bucket] { continue }
     buckets.push(bucket)
     now.push(owner)
     then.push(earlier[bucket])
   }
 
+  arranged = rearrange(now, counts_in(then))
   var owners = copy previous
-  for at, owner in rearrange(now, counts_in(then)) { owners[buckets[at]] = owner }
+  for at, owner in arranged {
+    invariant owners.size == previous.size and keeps_matches(previous, earlier, owners)
+    invariant every later in at..buckets.size { owners[buckets[later]] == now[later] }
+    invariant every name: Text {
+      owners.count_of(name) - previous.count_of(name)
+        == arranged[..at].count_of(name) - now[..at].count_of(name)
+    }
+
+    invariant every bucket, held in owners {
+      held == previous[bucket]
+        or (earlier.count_of(previous[bucket]) < previous.count_of(previous[bucket])
+          and earlier.count_of(held) > previous.count_of(held))
+    }
+
+    owners[buckets[at]] = owner
+  }
+
   owners
 }
 
 // How many buckets each version has, in order of name.
 fn counts_in(owners: [Text]) -> Counts {
+  claim has_counts(owners, result) and result.values().sum() == owners.size
+
+  by_name = owners.sorted()
   var counts = Counts()
-  for owner in owners.sorted() { counts.get_or_insert(owner, 0) += 1 }
+  for at, owner in by_name {
+    invariant has_counts(by_name[..at], counts) and counts.values().sum() == at
+
+    counts.get_or_insert(owner, 0) += 1
+  }
+
   counts
 }
 

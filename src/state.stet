@@ -55,12 +55,25 @@ pub fn State.keeps_steps_of(self, live: State) -> Bool {
 
 // How many buckets have another owner than they had after `step`.
 pub fn State.count_changed_since(self, step: Int) -> Int {
+  claim result == placement.moves(steps.owners_at(@all_histories(), step), @owners)
+
+  then = steps.owners_at(@all_histories(), step)
   var changed = 0
-  for bucket, owner in steps.owners_at(@all_histories(), step) {
+  for bucket, owner in then {
+    invariant changed == range_list(0, bucket).count(at => then.get(at) != @owners.get(at))
+
     if owner != @owners[bucket] { changed += 1 }
   }
 
   changed
+}
+
+// True if `later` has the steps of `before` as they were, and one more just if a bucket moved.
+spec fn is_next_step(later: List<History>, owners: Assignment, before: State) -> Bool {
+  earlier = before.all_histories()
+  steps.extends(later, earlier)
+    and steps.is_added(later, earlier, before.owners, owners, steps.last_step(earlier) + 1)
+    and steps.last_step(later) == steps.last_step(earlier) + Int(before.owners != owners)
 }
 
 // The state after a run with these weights.
@@ -87,16 +100,7 @@ pub fn next(wanted: [Weight], previous: State?, track: Bool) -> State {
   // The earlier steps stay as they were, and there's one more just if a bucket moved.
   claim if succeeds and result.histories is some(later) {
     if previous is some(before) {
-      earlier = before.all_histories()
-      steps.extends(later, earlier)
-        and steps.is_added(
-          later,
-          earlier,
-          before.owners,
-          result.owners,
-          steps.last_step(earlier) + 1,
-        )
-        and steps.last_step(later) == steps.last_step(earlier) + Int(before.owners != result.owners)
+      is_next_step(later, result.owners, before)
     } else {
       steps.last_step(later) == 1
     }
@@ -123,13 +127,36 @@ pub spec fn has_step(previous: State?, step: Int) -> Bool {
 
 // The state after going back to `step`.
 pub fn go_back(step: Int, previous: State?) -> State {
+  claim succeeds == has_step(previous, step)
+
+  // Every version has as many buckets as it had then, and no more move than that requires. A bucket
+  // that already has its owner from then stays.
+  claim if succeeds and previous is some(before) and before.histories is some(histories) {
+    then = steps.owners_at(histories, step)
+    placement.same_counts(result.owners, then)
+      and placement.moves_fewest(before.owners, result.owners)
+      and placement.keeps_matches(before.owners, then, result.owners)
+  }
+
+  // They're the very same buckets, unless that would move more than the counts require.
+  claim if succeeds and previous is some(before) and before.histories is some(histories) {
+    then = steps.owners_at(histories, step)
+    (result.owners == then) == placement.moves_fewest(before.owners, then)
+  }
+
+  claim if succeeds and previous is some(before) {
+    result.histories is some(later) and is_next_step(later, result.owners, before)
+  }
+
   before = previous else fail NoSuchStep.not_tracked
   histories = before.histories else fail NoSuchStep.not_tracked
   last = steps.last_step(histories)
   if step < 1 or step > last { fail NoSuchStep.out_of_range(last) }
 
   earlier = steps.owners_at(histories, step)
-  owners = placement.restore(before.owners, earlier, steps.past_stays(histories))
+  stays = steps.past_stays(histories)
+  proof steps.every_step_offers_returns(stays, histories, before.owners, step)
+  owners = placement.restore(before.owners, earlier, stays)
   State.tracked(owners, steps.add_step(histories, before.owners, owners))
 }
 

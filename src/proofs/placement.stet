@@ -28,6 +28,12 @@ proof fn gain_needs_moves(before: [Text], after: [Text], in_group: fn(Text) -> B
     moves(before, after) == after.count(in_group) - before.count(in_group)
   }
 
+  claim if moves(before, after) == after.count(in_group) - before.count(in_group) {
+    every at, owner in after {
+      owner == before[at] or (in_group(owner) and not in_group(before[at]))
+    }
+  }
+
   if before.size > 0 {
     last = before.size - 1
     gain_needs_moves(before[..last], after[..last], in_group)
@@ -133,4 +139,27 @@ proof fn has_more(more: [Text], fewer: [Text], name: Text, extra: Int) {
   if more.size > 0 {
     has_more(more[..more.size - 1], fewer[..more.size - 1], name, extra)
   }
+}
+
+proof fn only_stays_move(previous: [Text], counts: Counts, stays: [Stay]) {
+  claim every bucket, owner in after_returns(previous, counts, stays) {
+    owner == previous[bucket] or any stay in stays { stay.bucket == bucket }
+  }
+
+  if stays.size > 0 { only_stays_move(previous, counts, stays[..stays.size - 1]) }
+}
+
+// `other` has just one move for each bucket that is gained, so `after` can't afford any other kind.
+proof fn fewest_moves_are_one_way(before: [Text], after: [Text], other: List<Text>) {
+  require before.size == after.size and moves_fewest(before, after)
+  require same_counts(other, after) and is_one_way(before, other)
+  claim is_one_way(after, before)
+
+  prove is_permutation(other, after)
+  prove moves(before, after) <= moves(before, other)
+
+  gain_needs_moves(before, other, name => before.count_of(name) < after.count_of(name))
+  gain_needs_moves(before, after, name => before.count_of(name) < after.count_of(name))
+  gain_needs_moves(before, other, name => before.count_of(name) <= after.count_of(name))
+  gain_needs_moves(before, after, name => before.count_of(name) <= after.count_of(name))
 }

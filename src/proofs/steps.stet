@@ -62,3 +62,25 @@ pub proof fn the_last_step_comes_first(
     after[bucket] == owner or any stay in stays[..count] { stay.bucket == bucket }
   }
 }
+
+// A bucket's owner at any step is its present one, or that of a past stay.
+pub proof fn every_step_offers_returns(
+  stays: List<Stay>,
+  histories: List<History>,
+  owners: [Text],
+  step: Int,
+) {
+  require lead_to(histories, owners) and are_past_stays(stays, histories)
+  claim if owners_at(histories, step) returns then { placement.offer_returns(stays, then, owners) }
+
+  if owners_at(histories, step) returns then {
+    prove every bucket, owner in then {
+      owners[bucket] == owner
+        or any stay in stays { stay.bucket == bucket and stay.version == owner }
+    } by {
+      entries = histories[bucket]
+      at = count_up_to(entries, step)
+      if at < entries.size { prove stays.has(stay_before(at, entries, bucket)) }
+    }
+  }
+}
