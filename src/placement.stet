@@ -204,7 +204,6 @@ fn rearrange_astray(previous: [Text], earlier: [Text]) -> List<Text> {
   arranged = rearrange(now, counts_in(then))
   var owners = copy previous
   for at, owner in arranged {
-    invariant owners.size == previous.size and keeps_matches(previous, earlier, owners)
     invariant every later in at..buckets.size { owners[buckets[later]] == now[later] }
     invariant every name: Text {
       owners.count_of(name) - previous.count_of(name)

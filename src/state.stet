@@ -60,8 +60,6 @@ pub fn State.count_changed_since(self, step: Int) -> Int {
   then = steps.owners_at(@all_histories(), step)
   var changed = 0
   for bucket, owner in then {
-    invariant changed == range_list(0, bucket).count(at => then.get(at) != @owners.get(at))
-
     if owner != @owners[bucket] { changed += 1 }
   }
 

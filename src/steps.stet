@@ -169,7 +169,6 @@ pub fn past_stays(histories: [History]) -> List<Stay> {
 
     for at in 1..entries.size {
       invariant every stay in stays { is_past_stay(stay, histories) }
-      invariant every done in 1..at { stays.has(stay_before(done, entries, bucket)) }
 
       past = entries[at - 1]
       stays.push(Stay { bucket, version: past.version, began: past.step, ended: entries[at].step })

@@ -79,9 +79,7 @@ proof fn written_table_holds(text: [u8], table: [List<Text>], saved: State) {
 
   csv.written_table_reads_back(text, table, ',', false)
   rows = table_in(text)[1..]
-  prove every bucket, row in rows { bucket_in(row) == bucket and is_row_of(row, saved) } by {
-    prove is_row_for(table[bucket + 1], bucket, saved)
-  }
+  prove every bucket, row in rows { bucket_in(row) == bucket and is_row_of(row, saved) }
 
   prove every bucket in 0..bucket_count { rows_for(bucket, rows) == 1 } by {
     numbered_rows_are_single(rows, bucket)

@@ -158,6 +158,8 @@ proof fn fewest_moves_are_one_way(before: [Text], after: [Text], other: List<Tex
   prove is_permutation(other, after)
   prove moves(before, after) <= moves(before, other)
 
+  // The first pair shows that each move is into a version that grows, and the second that it's from
+  // one that shrinks.
   gain_needs_moves(before, other, name => before.count_of(name) < after.count_of(name))
   gain_needs_moves(before, after, name => before.count_of(name) < after.count_of(name))
   gain_needs_moves(before, other, name => before.count_of(name) <= after.count_of(name))

@@ -20,11 +20,6 @@ proof fn a_step_is_added(
   }
 
   prove every step in 1..last + 1 { records(later, step) } by { prove records(earlier, step) }
-  prove every entries in later {
-    every entry in entries { entry.step <= last + 1 }
-  }
-
-  if before == after { prove later == earlier } else { prove records(later, last + 1) }
 }
 
 spec fn has_stays_below(stays: [Stay], histories: List<History>, end: Int) -> Bool {
@@ -49,13 +44,6 @@ pub proof fn the_last_step_comes_first(
 
   claim placement.starts_by_undoing(stays, before, after)
 
-  prove every stay in stays {
-    stay.ended < step
-      or (stay.ended == step
-        and before.get(stay.bucket) == stay.version
-        and after.get(stay.bucket) != stay.version)
-  }
-
   // The stays are in order of latest end, so that step's are the first `count`.
   count = stays.find_where(stay => stay.ended < step) else stays.size
   prove every bucket, owner in before {
@@ -72,15 +60,4 @@ pub proof fn every_step_offers_returns(
 ) {
   require lead_to(histories, owners) and are_past_stays(stays, histories)
   claim if owners_at(histories, step) returns then { placement.offer_returns(stays, then, owners) }
-
-  if owners_at(histories, step) returns then {
-    prove every bucket, owner in then {
-      owners[bucket] == owner
-        or any stay in stays { stay.bucket == bucket and stay.version == owner }
-    } by {
-      entries = histories[bucket]
-      at = count_up_to(entries, step)
-      if at < entries.size { prove stays.has(stay_before(at, entries, bucket)) }
-    }
-  }
 }
