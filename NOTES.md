@@ -5,7 +5,7 @@
    buckets that it had then", and doesn't name rules 4 and 15, which that can break. After
    `a=90 b=10`, `a=90 c=10` and `a=80 b=10 c=10`, restoring step 1 would move 2,000 buckets, where
    its counts require 1,000. For now the rules win: in just such cases, the counts come back, some
-   buckets don't, and a warning says how many.
+   buckets don't, and a warning says how many. Going back one step at a time restores them all.
 
 ## Rules that must always hold
 1. Each of the 10,000 buckets has exactly one owner.

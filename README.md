@@ -7,10 +7,11 @@ the weights change.
 Build it with `stet release -o out/buckets`, and put out/ on your PATH.
 
     buckets [--track] [--previous FILE [--overwrite]] --out FILE VERSION=WEIGHT...
+    buckets --back-to STEP --previous FILE [--overwrite] --out FILE
     buckets --log FILE
 
-`--previous`, `--out` and `--log` can each be given only once. A weight that starts with a dash goes
-after `--`.
+`--previous`, `--out`, `--back-to` and `--log` can each be given only once. A weight that starts with
+a dash goes after `--`.
 
 Start a rollout, and then widen it:
 
@@ -90,6 +91,27 @@ step that `--out` records, as saving a plain file over a tracked one would. With
 `buckets --log FILE` prints each step's number and report, oldest first, and writes nothing. A plain
 file has just step 1. It takes no weight or other option.
 
+## Going back to a step
+Find the last good step in the log, and give its number in place of the weights:
+
+    buckets --back-to 1 --previous live.csv --out live.csv
+
+Each version gets the buckets that it had after that step, with the one exception below. Otherwise
+it's a run like any other, with the usual report and the same check on `--out`. The result is tracked
+and keeps all its steps. If buckets move, that's the next step, so going back to the last adds nothing.
+
+STEP is plain digits, from 1 to the last step of `--previous`, which has to be tracked already. Any
+other STEP, or a weight or `--log` beside it, exits with 2 and writes nothing.
+
+**It still moves no more buckets than the counts require.** That matters if some version would have
+to both give up buckets and get others, as b would in the example above. Then every version gets its
+count back, but not all of its buckets. The run succeeds, and a warning on standard error says how
+many buckets weren't restored. A bucket that already has its owner from that step stays. Among the
+rest, the returns to that step's owners come first, and the usual rules pick any other moves.
+
+To get every bucket back in that case, go back one step at a time, as with `--back-to 2` and then
+`--back-to 1` from step 3. That works for any steps that this program made.
+
 ## What's proved
 These hold for any input, unless the program panics or runs out of memory. They rely on the claims
 of Stet's own libraries, such as those for big numbers and CSV.
@@ -113,7 +135,7 @@ of Stet's own libraries, such as those for big numbers and CSV.
 - The order of the weights that were read makes no difference to the assignment.
 - Weights are refused as impossible in just the three cases in the table above.
 
-**Which buckets move**
+**Which buckets move when weights are given**
 - History never changes the counts, and with or without it, no assignment with the same counts would
   move fewer buckets.
 - The returns are just those that the rule above gives.
@@ -122,6 +144,14 @@ of Stet's own libraries, such as those for big numbers and CSV.
   too.
 - If a run makes an assignment, a tracked run changes the weights and the next changes them back,
   every bucket has the owner that the first run gave it.
+
+**Going back**
+- Every version gets exactly as many buckets as it had after that step, and no assignment with those
+  counts would move fewer.
+- It gets the very same buckets, unless that would move more than the counts require. A bucket that
+  already has its owner from that step never moves.
+- A step is refused just if there's no tracked previous file, or it isn't from 1 to that file's last,
+  whatever `--out` was found to hold. Any other is a possible request, and what follows covers it.
 
 **The steps**
 - The result is tracked just if `--track` is given or the previous file is tracked. It has the previous
@@ -160,6 +190,8 @@ Parsing, allocating and making the file's text, the report and the log never loo
 ## What's only tested
 - Which characters make a name valid, in a weight or in a file. The proofs call the same functions as
   the code does.
+- Where going back can't restore every bucket, which of the others move, and the warning. That going
+  back one step at a time restores them all.
 - Laying the table's cells out in columns, and that neighbors with the same move share a line.
 - Putting the log together from its reports, under their `Step` lines.
 - The code around the proved parts: the options, reading files and pipes, passing on the text to be
