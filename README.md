@@ -116,72 +116,77 @@ To get every bucket back in that case, go back one step at a time, as with `--ba
 These hold for any input, unless the program panics or runs out of memory. They rely on the claims
 of Stet's own libraries, such as those for big numbers and CSV.
 
+The proofs cover what's decided once the arguments and files have been read. Reading the options and
+the files, saving and printing are only tested. So below, "`--out`" means what that file held when
+the run read it.
+
 **Reading the weights**
+- A weight is accepted just if it's a valid name, `=`, and digits with at most one decimal point.
 - Each weight keeps its name, and any two keep exactly the ratio that was written. A positive weight
   stays positive, however tiny, and a zero stays zero.
-- They're accepted just if each is a valid name, `=`, and digits with at most one decimal point.
+- Weights are impossible in just the three cases listed under exit code 1. They're refused as that,
+  whatever `--out` holds.
 
-**The counts**
+**The counts, when weights are given**
 - Each of the 10,000 buckets has one owner. Every version with a positive weight owns at least one,
   and no other version owns any.
-- Every version gets the whole part of its share or one more, and apart from the minimum, a leftover
-  bucket never passes over a bigger fraction. If the whole parts and the minimums don't all fit,
-  nobody gets more than their whole part or their minimum.
-- A version never has a bucket that it could spare if another, given that bucket, would be less far
-  above its exact share, or just as far and earlier by name. Only one set of counts meets that, so
-  it settles who covers the minimums and who wins each tie.
+- If there are enough buckets for all the whole parts and minimums, every version gets the whole
+  part of its share or one more. Leftover buckets cover the minimums first, and then go to the
+  biggest fractions.
+- If there aren't enough, some versions get less than their whole part. Nobody gets more than their
+  whole part, or one bucket if that's more.
+- Of the versions that can spare a bucket, those furthest above their exact shares cover the minimums.
+  Any tie favors the name that comes first. These rules leave just one possible set of counts.
 - No version gets fewer buckets than one with less weight, and two of the same weight are at most
   one bucket apart.
-- The order of the weights that were read makes no difference to the assignment.
-- Weights are refused as impossible in just the three cases in the table above.
+- Once the weights are read, their order makes no difference to the assignment.
 
-**Which buckets move when weights are given**
-- History never changes the counts, and with or without it, no assignment with the same counts would
-  move fewer buckets.
-- The returns are just those that the rule above gives.
-- Apart from returns, no version gives up a bucket and keeps a higher one, and the buckets that move
-  go, from lowest to highest, to versions in order of name. A first assignment is in order of name
-  too.
-- If a run makes an assignment, a tracked run changes the weights and the next changes them back,
-  every bucket has the owner that the first run gave it.
+**Which buckets move, when weights are given**
+- No assignment with the same counts would move fewer buckets, and history never changes the counts.
+- Buckets return to past owners just as "Returns come first" says.
+- After any returns, a version that shrinks gives up its highest buckets. Those go, from lowest to
+  highest, to versions in order of name. A first assignment is in order of name too.
+- In a tracked file, changing the weights and then changing them straight back gives every bucket
+  the owner that it had before.
 
 **Going back**
+- You can go back to any step from 1 to the last of a tracked previous file, and to no other. The
+  rules for replacing `--out` still apply.
 - Every version gets exactly as many buckets as it had after that step, and no assignment with those
   counts would move fewer.
-- It gets the very same buckets, unless that would move more than the counts require. A bucket that
-  already has its owner from that step never moves.
-- A step is refused just if there's no tracked previous file, or it isn't from 1 to that file's last,
-  whatever `--out` was found to hold. Any other is a possible request, and what follows covers it.
+- Every version gets the very same buckets too, unless that would move more than the counts require.
+  If it would, a version may get none of its old buckets back.
+- A bucket that already has its owner from that step never moves.
 
 **The steps**
-- The result is tracked just if `--track` is given or the previous file is tracked. It has the previous
-  file's steps as they were, and one more just if a bucket moved, with exactly those moves.
-- Unless `--overwrite` comes with `--previous`, every step that `--out` was found to record is kept as
-  it was.
-- The log has one report for each step, which is that of the change from the owners after the step
-  before it. Step 1's is that of a first assignment. Later steps never change the owners that are
-  found for an earlier one.
+- The result is tracked just if `--track` is given or the previous file is tracked.
+- A tracked result keeps the previous file's steps as they were. If any bucket moved, it has one more
+  step, with exactly those moves.
+- The log's report for a step is that of the change from the step before, or for step 1, that of a
+  first assignment. Later steps never change who owned a bucket at an earlier one.
 
 **The file**
-- A previous file's text is accepted just if it's CSV with the header, exactly one row with a valid
-  name for each bucket, and no other row, and any histories have none of the damage listed above.
-  Each bucket is read with the owner and history in its row. A file that's cut short inside its very
-  last cell may still meet that.
-- The text that's made for saving reads back as exactly the owners and histories that were made.
-- Without a previous assignment, a request is refused if what `--out` was found to hold is neither
-  empty nor the same text, even with `--overwrite`. With `--track`, it may instead be a sound file of
-  the same owners that would lose no step.
-- With one, a possible request goes ahead just if `--overwrite` is given, or `--out` was found to be
-  missing, empty, or a sound file of the previous owners or the new ones that would lose no step.
-- Impossible weights are refused as impossible, whatever `--out` was found to hold.
+- A previous file is accepted just if it's CSV with the header, exactly one row with a valid name for
+  each bucket, no other row, and none of the damage listed under "Tracking". A file that's cut short
+  inside its very last cell may still pass.
+- Each bucket is read with the owner and history in its row.
+- The text to be saved reads back as exactly the owners and histories that the run chose.
+
+**Replacing `--out`**
+- `--out` may always be replaced if it's missing or empty, or if both `--previous` and `--overwrite`
+  are given. The next three rules are for all other runs.
+- With `--previous`, it may be replaced just if it's a sound file of the previous owners or the new
+  ones, and would lose no step.
+- Without `--previous`, the run is refused unless `--out` already has the text to be saved. With
+  `--track`, a sound file of the same owners will do, if it would lose no step.
+- Every step that `--out` records is kept as it was. If any bucket in it changes owner, the report
+  describes that very change.
 
 **The report**
-- It describes the same assignment as the text that's made for saving, and is only printed after a
-  save has succeeded. `--log` never writes a file.
-- Without `--overwrite`, if `--out` was found to hold an assignment, either no bucket in it changes
-  owner, or the report is that of the change from it.
-- The table's cells have one row, in order of name, for each version that has a bucket before or
-  after, with its real counts.
+- It describes the same assignment as the text to be saved, and is only printed after a save has
+  succeeded. `--log` never writes a file.
+- The table has one row, in order of name, for each version that has a bucket before or after, with
+  its real counts.
 - The total is the number of buckets that changed owner. The lines below it cover exactly those
   buckets, once each and in order, with their real owners.
 
@@ -193,10 +198,10 @@ Parsing, allocating and making the file's text, the report and the log never loo
 - Where going back can't restore every bucket, which of the others move, and the warning. That going
   back one step at a time restores them all.
 - Laying the table's cells out in columns, and that neighbors with the same move share a line.
-- Putting the log together from its reports, under their `Step` lines.
-- The code around the proved parts: the options, reading files and pipes, passing on the text to be
-  saved and printed, the messages and the exit codes. Generated rollouts go through the whole
-  command.
+- That the log shows every step's report once, in order and under the right `Step` line.
+- The code around the proved parts: the options, reading STEP as a number, reading files and pipes,
+  passing on the text to be saved and printed, the messages and the exit codes. Generated rollouts go
+  through the whole command.
 - That a refusal writes nothing, that a crash or a failing disk leaves the old file or the new one,
   and that runs on the same file take turns, so that `--out` is checked as the last one left it.
 - That it doesn't panic. Any index or arithmetic that isn't proved safe is checked at run time.
