@@ -53,3 +53,62 @@ Each list of weights is a series of runs on one tracked file.
 I also saw these work as README.md and NOTES.md say, and have nothing to add: a tie can move a
 bucket, the minimum wins over the whole part, a plain file doesn't restore its buckets, and a weight
 of 5,000 digits among 5,000 others takes 5 s.
+
+## 2027-01-06, at d46072b
+**No bug found.** This second review looked where the one above didn't. Its seven points are still
+open, and its first is still the main one.
+
+### What I tried
+All of it was on the built program.
+- 2,325 runs across three files, with stale copies, `--overwrite` and `--track`. They started from
+  hand-made files with scattered owners and histories. Every refusal, owner, history, listed move
+  and warning matched my own model, including the buckets picked by 176 inexact go-backs.
+- Files and folders that may not be read or written, as root without its privileges. A save keeps
+  the file's mode, owner, group and attributes.
+- A file that's replaced, renamed or removed during a run, a link that's pointed elsewhere, Ctrl-C,
+  and a suspended run.
+- 48 runs at once through six paths to one file, runs that read each other's `--out`, and 20 at once
+  with locks made to fail. No run hung, and none on one file lost a step.
+- A failing write, sync or rename, and limits on file size and open files. Each left the old file or
+  the new one.
+- 40 more command lines, such as `-out=live.csv` and `--out --track`. Odd file names, names in other
+  scripts, bytes that aren't UTF-8, a terminal, and a report sent to a slow pipe or to `--out` itself.
+- Histories of up to 2,500 releases, and names as long as a commit hash or an image digest.
+
+I didn't try a second user account or a real network disk.
+
+### For the owner to decide, worst first
+The numbers go on from the list above.
+
+8. **A small canary pays as many buckets for the minimums as the main version does.** With
+   `stable=99.9 canary=0.1` and 18 versions at `0.0001`, stable and canary lose 9 each. So canary
+   gets 1 bucket where its share is 10, with no warning. README.md gives this rule, and SPEC.md
+   leaves it to the builder. Should the cost be in proportion to size?
+9. **A tracked file only grows, and going back needs about 4 MB of memory for each full release.**
+   With commit hashes as names and five steps a release, I measured the figures below. README.md's
+   are for 100 releases with short names. A team that ships daily could find that a small machine
+   can't roll back, and no option drops old steps.
+
+   | Releases | File | `--back-to` | `--log` |
+   |-|-|-|-|
+   | 100 | 43 MB | 1 s, 0.4 GB | 2 s |
+   | 365 | 158 MB | 4 s, 1.4 GB | 11 s |
+   | 1,000 | 437 MB | 13 s, 3.9 GB | 44 s |
+   | 2,500 | 1.1 GB | 28 s, 9.6 GB | 125 s |
+
+10. **A suspended run holds up a rollback, with no time limit.** I stopped one during its turn, as
+    Ctrl-Z would. `--back-to` was still waiting 25 s later, and finished once the first run went on.
+    It says that it's waiting for a lock, but not which process has it. `--log` doesn't wait.
+11. **If `--out` is a link that's pointed elsewhere during a run, the old target is saved.** I moved
+    live.csv from a.csv to b.csv while `-p live.csv -o live.csv n=1` waited its turn. That run was
+    refused. With `--overwrite` it exited with 0, left b.csv unchanged, and replaced a.csv's 151 steps
+    with b.csv's 7 and the new one.
+12. **A hard link to `--out` keeps the old assignment.** After `ln live.csv served.csv`, a change to
+    live.csv succeeds, and served.csv doesn't get it. README.md and NOTES.md don't say so.
+13. **Exit 3 can follow a change that was saved, and then there's no report.** I made the last sync
+    fail. The file had changed, and running it again said that nothing moved. NOTES.md names this gap
+    only for a run that's killed. A read-only `--out` also gives 3 and "may not have been saved", even
+    for a wrong STEP, though nothing was written.
+
+I also saw two small things. A `chmod` of `--out` during a run is undone. And `-1=5` is read as a
+weight without `--`, though NOTES.md says that a name with a leading dash is read as an option there.
