@@ -861,3 +861,15 @@ test "going back takes its turn with other runs" with scenarios {
     )
   })
 }
+
+const out_is_a_weight = "--out looks like a weight: give it the file to save, "
+  + "and write ./NAME if that really is the file's name (see --help)"
+
+// The first is what a script runs for `-o $OUT stable=95 canary=5` if $OUT is empty.
+test "a weight isn't taken for a forgotten --out" with scenarios {
+  with_tool(() => {
+    expect_refusal("-p live -o stable=95 canary=5", 2, out_is_a_weight)
+    expect_refusal("-p live -old=5 stable=95", 2, out_is_a_weight)
+    expect read_file("stable=95") is none and read_file("ld=5") is none
+  })
+}
