@@ -873,3 +873,74 @@ test "a weight isn't taken for a forgotten --out" with scenarios {
     expect read_file("stable=95") is none and read_file("ld=5") is none
   })
 }
+
+// Pieces of an argument, some of which make a weight and some of which only come close.
+table Prefix | text: Str {
+  bare       | ""
+  dash       | "-"
+  dots       | ".."
+  hidden     | "."
+  folder     | "sub/"
+  here       | "./"
+  above      | "../here/"
+  root       | "/here/"
+}
+
+table Suffix | text: Str {
+  whole      | "=95"
+  zero       | "=0"
+  fraction   | "=.5"
+  point      | "=5."
+  huge       | "=18446744073709551617.000"
+  word       | "=prod.csv"
+  signed     | "=-1"
+  twice      | "=1=2"
+  blank      | "="
+  nothing    | ""
+}
+
+table Stem  | text: Str {
+  plain     | "stable"
+  dotted    | "v1.2"
+  accented  | "caf\u{e9}"
+  invisible | "a\u{200b}"
+}
+
+table Spelling | text: Str | is_joined: Bool {
+  long         | "--out "  | false
+  long_joined  | "--out="  | true
+  short        | "-o "     | false
+  short_joined | "-o"      | true
+}
+
+// Whether the name is a weight is settled by giving it to the program as one.
+test "--out is refused just if it would be accepted as a weight, and isn't plainly a path" (
+  prefix: Prefix,
+  stem: Stem,
+  suffix: Suffix,
+  spelling: Spelling,
+) with scenarios {
+  set_time_limit(120s)
+  with_tool(() => {
+    scenarios.write_file("sub/other", "")
+    scenarios.write_file("tracked", tracked_at_25_percent())
+    name = "{prefix.text}{stem.text}{suffix.text}"
+    is_path = prefix is :here | :above | :root
+    file = if is_path { "{stem.text}{suffix.text}" } else { name }
+
+    // A value that starts with a dash has to be joined to its option.
+    option = if prefix == :dash and not spelling.is_joined { "-o" } else { spelling.text }
+    out = "{option}{name}"
+    if not is_path and run_command("-o probe -- other=1 {name}").exit_code == 0 {
+      for rest in ["a=1", "", "a=0", "a=x", "--back-to 1", "--back-to x", "--back-to 1 a=1"] {
+        expect_refusal("-p tracked {out} {rest}".trim(), 2, out_is_a_weight)
+      }
+
+      expect_refusal("--track {out} a=1", 2, out_is_a_weight)
+      expect read_file(file) is none
+    } else {
+      expect run_command("{out} stable=95 canary=5").exit_code == 0
+      expect read_file(file) == at_5_percent()
+    }
+  })
+}
