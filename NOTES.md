@@ -30,6 +30,7 @@
     They're the very same buckets, unless that would break rule 4.
 17. Going back is recorded like any other change, and without `--overwrite` it loses or alters no
     step.
+18. A weight is never taken for the name of the file to save.
 
 ## Other rules
 - The minimum of one bucket wins over the whole part. With weights 99,998, 1 and 1, the first gets
@@ -40,13 +41,15 @@
   Taking v2 from 5% to 25% and back leaves it with none of its first 500.
 - A version's name has no spaces, control characters or `=`, and names are compared byte for byte.
   That goes for the previous file and its histories too. On the command line, one that starts with a
-  dash goes after `--`. Before that it's read as an option, so with no other `--out`, `-old=5` means
-  `-o ld=5`.
+  dash goes after `--`. Before that it's read as an option, so `-old=5` means `-o ld=5`, which is
+  refused.
 - Names aren't limited to ASCII, so two may look alike, as with a Latin and a Cyrillic `a`, and
   count as different versions.
 - A weight's name also has no invisible character, such as a zero-width space, a byte-order mark or
   the joiner in an emoji, and none that is private or unassigned in Unicode. A previous file may
   have such a name, so that buckets can be moved off it.
+- An `--out` that looks like a weight is explained before anything that's wrong with the weights or
+  the step. `sub/a=5` is one, since a name may have a slash, so write `./sub/a=5`.
 - A weight has no sign, exponent or percent sign.
 - The previous file may have its rows in any order, blank lines, CR LF and a byte-order mark. One
   that is missing or has a bad row is refused, and is never treated as a fresh start.

@@ -11,7 +11,8 @@ Build it with `stet release -o out/buckets`, and put out/ on your PATH.
     buckets --log FILE
 
 `--previous`, `--out`, `--back-to` and `--log` can each be given only once. A weight that starts with
-a dash goes after `--`.
+a dash goes after `--`. An `--out` that would be accepted as a weight is refused, in case the file was
+left out, unless it begins with `./`, `../` or `/`. So for a file named `step=2`, write `-o ./step=2`.
 
 Start a rollout, and then widen it:
 

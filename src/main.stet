@@ -21,7 +21,9 @@ data Options {
   back_to: Text?,       // in place of weights, go back to this step of a tracked --previous
   log: cli.File?,       // print every step in this file, and do nothing else
 }
-  where back_to is none or (weights.is_empty() and log is none),
+  where log is not none or not (out is some(file) and looks_like_a_weight(file.text())),
+    "--out looks like a weight: give it the file to save, and write ./NAME if that really is the file's name",
+    back_to is none or (weights.is_empty() and log is none),
     "--back-to can't be given with a weight or --log",
     back_to is none or previous is not none, "--back-to needs --previous",
     out is not none or log is not none, "--out is needed",
@@ -35,6 +37,11 @@ Options is cli.Cli {
   out as "-o --out FILE",
   back_to as "--back-to STEP",
   log as "--log FILE"
+}
+
+// If a script's `-o $OUT` has an empty variable, the first weight takes the file's place.
+fn looks_like_a_weight(name: Str) -> Bool {
+  weights.is_weight(name) and not ["./", "../", "/"].any(start => name.starts_with(start))
 }
 
 table Exit     | code: u8 {

@@ -105,6 +105,13 @@ pub fn parse(arguments: [Text]) -> List<Weight> {
   scaled
 }
 
+pub fn is_weight(argument: Str) -> Bool {
+  claim result == is_well_formed(argument)
+
+  _ = parse_one(argument) catch _ { return false }
+  true
+}
+
 // Moves the decimal point `places` to the right.
 fn Written.scaled_to(self, places: Size) -> Weight {
   proved require places >= @places
