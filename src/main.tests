@@ -944,3 +944,24 @@ test "--out is refused just if it would be accepted as a weight, and isn't plain
     }
   })
 }
+
+// Tracks `file` through each of these weights in turn.
+fn roll_out(file: Str, rollout: [Str]) {
+  for at, wanted in rollout {
+    options = if at == 0 { "--track" } else { "-p {file}" }
+    expect run_command("{options} -o {file} {wanted}").exit_code == 0
+  }
+}
+
+// Going back to step 1 from here leaves 2,000 buckets unrestored.
+const strands_2000: List<Str> = ["v1=90 v2=10", "v1=50 v2=50", "v1=50 v2=10 v3=40"]
+
+test "going back warns even if its report can't be printed" with scenarios {
+  with_tool(() => {
+    roll_out("out", strands_2000)
+    process = start_command("--back-to 1 -p out -o out")
+    process.close_output()
+    expect process.wait_for_exit(1m) == 4
+    expect process.stderr().contains("left 2000 of the buckets")
+  })
+}
