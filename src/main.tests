@@ -965,3 +965,33 @@ test "going back warns even if its report can't be printed" with scenarios {
     expect process.stderr().contains("left 2000 of the buckets")
   })
 }
+
+fn owners_in(path: Str) -> List<Text> { saved_owners(path).map(cells => "{cells.cut(',').0}") }
+
+fn count_differences(a: [Text], b: [Text]) -> Int {
+  List.filled_by(a.size, bucket => Int(a[bucket] != b[bucket])).sum()
+}
+
+// A save makes two syncs, and by the second the file has been replaced.
+test "whatever fails, a file that's saved with buckets unrestored comes with a warning of how many"
+    with scenarios {
+  set_time_limit(120s)
+  with_tool(() => {
+    roll_out("first", strands_2000[..1])
+    roll_out("copy", strands_2000)
+    out = each("copy", "new")
+    before = read_file(out)
+    fault: scenarios.DiskFault = each(:ok, :full, :error, :error_after(1), :error_after(2))
+    scenarios.set_disk_fault(fault, optional: true, checks_next_run: false)
+
+    process = start_command("--back-to 1 -p copy -o {out}")
+    if each(false, true) { process.close_output() }
+    exit_code = process.wait_for_exit(1m)
+    if read_file(out) != before {
+      unrestored = count_differences(owners_in("first"), owners_in(out))
+      expect process.stderr().contains("left {unrestored} of the buckets")
+    } else {
+      expect exit_code == 3 and not process.stderr().contains("buckets: --back-to restored")
+    }
+  })
+}
