@@ -31,6 +31,7 @@
 17. Going back is recorded like any other change, and without `--overwrite` it loses or alters no
     step.
 18. A weight is never taken for the name of the file to save.
+19. Whenever going back saves a file with buckets unrestored, it warns how many.
 
 ## Other rules
 - The minimum of one bucket wins over the whole part. With weights 99,998, 1 and 1, the first gets
@@ -76,5 +77,7 @@
 - Going back never moves a bucket that already has its owner from that step.
 - Where going back can't restore every bucket, it takes the returns one at a time, and doesn't
   search. So if several versions shrink and several grow, another choice might restore more.
+- The warning comes straight after the save, before the report. If the save fails, the file may
+  have been replaced all the same, so the warning begins "if the assignment was saved".
 - `--back-to` takes its names from the file, so it can bring back one with an invisible character.
 - A wrong step or a plain `--previous` is explained as that, whatever `--out` holds.

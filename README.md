@@ -107,8 +107,9 @@ other STEP, or a weight or `--log` beside it, exits with 2 and writes nothing.
 **It still moves no more buckets than the counts require.** That matters if some version would have
 to both give up buckets and get others, as b would in the example above. Then every version gets its
 count back, but not all of its buckets. The run succeeds, and a warning on standard error says how
-many buckets weren't restored. A bucket that already has its owner from that step stays. Among the
-rest, the returns to that step's owners come first, and the usual rules pick any other moves.
+many buckets weren't restored, even if the report can't be printed. A bucket that already has its
+owner from that step stays. Among the rest, the returns to that step's owners come first, and the
+usual rules pick any other moves.
 
 To get every bucket back in that case, go back one step at a time, as with `--back-to 2` and then
 `--back-to 1` from step 3. That works for any steps that this program made.

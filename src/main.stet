@@ -252,14 +252,24 @@ fn plan(
   Change { contents, summary, unrestored }
 }
 
-// Saves the new assignment, and returns the report and the number of unrestored buckets.
+// `start` comes before the warning's own words.
+fn warn(start: LogLine, unrestored: Int) {
+  if unrestored > 0 {
+    Log.line(
+      "{start} --back-to restored the counts, but left {unrestored} of the buckets with another owner than at that step, since no more move than the counts require"
+    )
+  }
+}
+
+// Saves the new assignment, and returns the report. Any warning is given here, so that it doesn't
+// depend on the report, which may fail or wait on a pipe.
 fn reassign(
   request: Request,
   previous_path: Path?,
   out: Path,
   overwrite: Bool,
   track: Bool,
-) -> (Text, Int) {
+) -> Text {
   proved require is_valid(request)
 
   // A pipe is read before the turn, since it may be slow, and a turn starts again if another
@@ -279,10 +289,13 @@ fn reassign(
     unrestored = change.unrestored
     change.contents.into_bytes()
   }) catch io.Error(e) {
+    // A save can fail after it has replaced the file.
+    warn("buckets: if the assignment was saved,", unrestored)
     fail Failure { exit: :write_failed, message: "the assignment may not have been saved: {e}" }
   }
 
-  (summary, unrestored)
+  warn("buckets:", unrestored)
+  summary
 }
 
 fn print_log(path: Path) {
@@ -303,19 +316,13 @@ fn run(options: Options) {
 
   out = options.out else panic("Options has --out unless it has --log")
   request = parse_request(options)
-  (summary, unrestored) =
+  summary =
     reassign(request, options.previous?.path(), out.path(), options.overwrite, options.track)
   io.write_stdout(summary) catch e {
     fail Failure {
       exit: :report_lost,
       message: "the assignment was saved, but the report is incomplete: {e}",
     }
-  }
-
-  if unrestored > 0 {
-    Log.line(
-      "buckets: --back-to restored the counts, but left {unrestored} of the buckets with another owner than at that step, since no more move than the counts require"
-    )
   }
 }
 
