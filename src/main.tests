@@ -995,3 +995,13 @@ test "whatever fails, a file that's saved with buckets unrestored comes with a w
     }
   })
 }
+
+test "the warning says how to restore every bucket" with scenarios {
+  with_tool(() => {
+    roll_out("out", ["a=1 b=1", "a=1 c=1", "b=1 c=1"])
+    warning = run_command("--back-to 1 -p out -o out").stderr
+    for words in ["one step at a time", "every bucket", "--back-to 3", "passes through"] {
+      expect warning.contains(words)
+    }
+  })
+}
