@@ -1005,3 +1005,43 @@ test "the warning says how to restore every bucket" with scenarios {
     }
   })
 }
+
+type Shares = [Share; 4]
+type Changes = List<Shares> where it.size <= 2
+
+fn weights_for(shares: Shares) -> Text {
+  Version.all.map(version => "{version.name}={shares[Int(version)]}").join(" ") + " e=1"
+}
+
+// The rollout ends with steps that can't be undone at once, so there's always a warning.
+test "after any rollout, doing as the warning says restores every bucket" (
+  changes: Changes,
+  is_repeated: Bool,
+  is_in_place: Bool,
+) with scenarios {
+  set_time_limit(120s)
+  with_tool(() => {
+    rollout = changes.map(shares => weights_for(shares)) + ["x=1 y=1", "x=1 z=1", "y=1 z=1"]
+    roll_out("copy", rollout.map(wanted => wanted[..]))
+    roll_out("goal", rollout[..changes.size + 1].map(wanted => wanted[..]))
+    goal = recorded_steps("goal").count("Step ")
+    out = if is_in_place { "copy" } else { "new" }
+
+    var warning = run_command("--back-to {goal} -p copy -o {out}").stderr
+    if is_repeated {
+      warning = run_command("--back-to {goal} -p {out} -o {out}").stderr
+    }
+
+    advice = warning.cut_text("start with --back-to ").1 else ""
+    first = advice.cut(' ').0.to_int() else 0
+    expect first == recorded_steps(out).count("Step ") - 1
+    expect advice.contains("down to {goal}.")
+
+    for step in reverse goal..first + 1 {
+      ran = run_command("--back-to {step} -p {out} -o {out}")
+      expect ran.exit_code == 0 and ran.stderr == ""
+    }
+
+    expect owners_in(out) == owners_in("goal")
+  })
+}
