@@ -79,5 +79,7 @@
   search. So if several versions shrink and several grow, another choice might restore more.
 - The warning comes straight after the save, before the report. If the save fails, the file may
   have been replaced all the same, so the warning begins "if the assignment was saved".
+- The warning's advice is the same for any file. But a step that was written by hand, and moves more
+  than its counts require, can't be undone exactly, even one step at a time.
 - `--back-to` takes its names from the file, so it can bring back one with an invisible character.
 - A wrong step or a plain `--previous` is explained as that, whatever `--out` holds.

@@ -111,8 +111,25 @@ many buckets weren't restored, even if the report can't be printed. A bucket tha
 owner from that step stays. Among the rest, the returns to that step's owners come first, and the
 usual rules pick any other moves.
 
-To get every bucket back in that case, go back one step at a time, as with `--back-to 2` and then
-`--back-to 1` from step 3. That works for any steps that this program made.
+**After a warning,** go back one step at a time to get every bucket back. That works for any steps
+that this program made. Start where the warning says, which is one less than the saved file's last
+step. Say that live.csv has had `a=1 b=1`, `a=1 c=1` and `b=1 c=1`. Then `--back-to 1` is saved as
+step 4, and its warning says to start with `--back-to 3`:
+
+    buckets --back-to 3 --previous live.csv --out live.csv
+    buckets --back-to 2 --previous live.csv --out live.csv
+    buckets --back-to 1 --previous live.csv --out live.csv
+
+Traffic passes through each of those steps, so for a while c is live again. To skip the steps between,
+take them on a copy, and save only the last to the live file:
+
+    cp live.csv copy.csv
+    buckets --back-to 3 --previous copy.csv --out copy.csv
+    buckets --back-to 2 --previous copy.csv --out copy.csv
+    buckets --back-to 1 --previous copy.csv --out live.csv --overwrite
+
+`--overwrite` loses any change made to live.csv since the copy, so make none meanwhile. The last
+report counts from the copy, and the log has the steps between, though live traffic never saw them.
 
 ## What's proved
 These hold for any input, unless the program panics or runs out of memory. They rely on the claims

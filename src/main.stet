@@ -9,6 +9,7 @@ import ./assignment_file
 import ./log
 import ./report
 import ./state { State }
+import ./steps
 import ./weights
 
 // Divides 10,000 traffic buckets among versions by weight, and says which buckets moved.
@@ -127,9 +128,27 @@ fn next_state(request: Request, previous: State?, track: Bool) -> State {
   }
 }
 
-// What to save, and what to print once it's saved. `unrestored` is how many buckets going back
-// couldn't give their earlier owners.
-data Change { contents: Text, summary: Text, unrestored: Int }
+// Going back to `step` left `unrestored` buckets with another owner. `last_step` is the saved
+// file's.
+data Warning { unrestored: Int, step: Int, last_step: Int }
+
+Warning is Shown {
+  fn text(self) -> LogLine {
+    what: LogLine = "--back-to restored the counts, but left {@unrestored} of the buckets with another owner than at that step, since no more move than the counts require"
+    way_out: LogLine = "Going back one step at a time restores every bucket, but traffic passes through each of those steps"
+    "{what}. {way_out}. On the saved file, start with --back-to {@last_step - 1} and count down to {@step}."
+  }
+}
+
+fn find_warning(request: Request, saved: State) -> Warning? {
+  :go_back(step) = request else return none
+  unrestored = saved.count_changed_since(step)
+  if unrestored == 0 { return none }
+  Warning { unrestored, step, last_step: steps.last_step(saved.all_histories()) }
+}
+
+// What to save, and what to print once it's saved.
+data Change { contents: Text, summary: Text, warning: Warning? }
 
 // Why --out can't be replaced.
 table Conflict   | message: LogLine {
@@ -248,17 +267,7 @@ fn plan(
   }
 
   summary = report.describe(previous?.owners, saved.owners)
-  unrestored = if request is :go_back(step) { saved.count_changed_since(step) } else { 0 }
-  Change { contents, summary, unrestored }
-}
-
-// `start` comes before the warning's own words.
-fn warn(start: LogLine, unrestored: Int) {
-  if unrestored > 0 {
-    Log.line(
-      "{start} --back-to restored the counts, but left {unrestored} of the buckets with another owner than at that step, since no more move than the counts require"
-    )
-  }
+  Change { contents, summary, warning: find_warning(request, saved) }
 }
 
 // Saves the new assignment, and returns the report. Any warning is given here, so that it doesn't
@@ -272,9 +281,11 @@ fn reassign(
 ) -> Text {
   proved require is_valid(request)
 
+  var summary = "", warning: Warning? = none
+
   // A pipe is read before the turn, since it may be slow, and a turn starts again if another
   // program changes the file.
-  var previous: State? = none, previous_file = previous_path, summary = "", unrestored = 0
+  var previous: State? = none, previous_file = previous_path
   if previous_path is some(path) and is_pipe(path) {
     previous = read_previous(path)
     previous_file = none
@@ -286,15 +297,15 @@ fn reassign(
     if previous_file is some(path) { previous = read_previous(path) }
     change = plan(request, previous, existing, overwrite, track)
     summary = change.summary
-    unrestored = change.unrestored
+    warning = change.warning
     change.contents.into_bytes()
   }) catch io.Error(e) {
     // A save can fail after it has replaced the file.
-    warn("buckets: if the assignment was saved,", unrestored)
+    if warning is some(words) { Log.line("buckets: if the assignment was saved, {words}") }
     fail Failure { exit: :write_failed, message: "the assignment may not have been saved: {e}" }
   }
 
-  warn("buckets:", unrestored)
+  if warning is some(words) { Log.line("buckets: {words}") }
   summary
 }
 

@@ -785,7 +785,9 @@ test "going back moves no more than the counts require, and warns if that isn't 
     expect run_command("-p out -o out a=80 b=10 c=10").exit_code == 0
 
     warning = "buckets: --back-to restored the counts, but left 2000 of the buckets with another "
-      + "owner than at that step, since no more move than the counts require\n"
+      + "owner than at that step, since no more move than the counts require. Going back one step "
+      + "at a time restores every bucket, but traffic passes through each of those steps. On the "
+      + "saved file, start with --back-to 3 and count down to 1.\n"
     expect run_command("--back-to 1 -p out -o out") == CommandResult {
       stdout: "version  before  after\na          8000   9000\nb          1000   1000\nc          1000      0\n"
         + "\n1000 of 10000 buckets moved.\n9000-9999 c -> a\n",

@@ -29,3 +29,21 @@ if [ -c /dev/full ]; then
   head -n 1 error | cmp warning -
   lose_report > /dev/full 2>&1
 fi
+
+# README.md's two ways out, from after the warning.
+"$PROGRAM" --track -o first.csv a=1 b=1 > report
+"$PROGRAM" -p first.csv -o warned.csv a=1 c=1 > report
+"$PROGRAM" -p warned.csv -o warned.csv b=1 c=1 > report
+"$PROGRAM" --back-to 1 -p warned.csv -o warned.csv > report 2> warning
+grep -q -e 'start with --back-to 3 ' warning
+cut -d, -f1,2 first.csv > owners
+
+cp warned.csv live.csv
+for step in 3 2 1; do "$PROGRAM" --back-to "$step" -p live.csv -o live.csv > report; done
+cut -d, -f1,2 live.csv | cmp owners -
+
+cp warned.csv live.csv
+cp live.csv copy.csv
+for step in 3 2; do "$PROGRAM" --back-to "$step" -p copy.csv -o copy.csv > report; done
+"$PROGRAM" --back-to 1 -p copy.csv -o live.csv --overwrite > report
+cut -d, -f1,2 live.csv | cmp owners -
