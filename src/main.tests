@@ -1047,3 +1047,49 @@ test "after any rollout, doing as the warning says restores every bucket" (
     expect owners_in(out) == owners_in("goal")
   })
 }
+
+// b has buckets that a and c both had, and can only give up one lot. But e has c's too.
+test "going back strands no more buckets than it must" with scenarios {
+  with_tool(() => {
+    var reports = List<Text>()
+    expect_step(
+      edit reports,
+      "--track --out live.csv a=2 b=1 c=2",
+      "version  buckets\na           4000\nb           2000\nc           4000\n"
+        + "\nThis is a first assignment, so nothing moved.\n",
+    )
+    expect_step(
+      edit reports,
+      "-p live.csv -o ./step=2 c=4 d=1",
+      "version  before  after\na          4000      0\nb          2000      0\nc          4000   8000\nd             0   2000\n"
+        + "\n6000 of 10000 buckets moved.\n0-3999 a -> c\n4000-5999 b -> d\n",
+    )
+    expect_step(
+      edit reports,
+      "-p step=2 -o three.csv b=2 c=1 d=1 e=1",
+      "version  before  after\nb             0   4000\nc          8000   2000\nd          2000   2000\ne             0   2000\n"
+        + "\n6000 of 10000 buckets moved.\n2000-3999 c -> b\n6000-7999 c -> b\n8000-9999 c -> e\n",
+    )
+    expect run_command("--log step=2") == CommandResult { stdout: reports[..2].join("\n") }
+
+    back = run_command("--back-to 1 -p three.csv -o three.csv")
+    expect back.stdout
+      == "version  before  after\na             0   4000\nb          4000   2000\nc          2000   4000\nd          2000      0\ne          2000      0\n"
+        + "\n6000 of 10000 buckets moved.\n2000-3999 b -> a\n4000-5999 d -> a\n8000-9999 e -> c\n"
+    expect back.exit_code == 0 and back.stderr.contains("left 6000 of")
+    expect back.stderr.contains("--back-to 3 ")
+    expect run_command("--back-to 1 -p three.csv -o three.csv") == CommandResult {
+      stdout: "version  before  after\na          4000   4000\nb          2000   2000\nc          4000   4000\n"
+        + "\n0 of 10000 buckets moved.\n",
+      stderr: back.stderr,
+    }
+
+    expect_step(
+      edit reports,
+      "--back-to 3 -p three.csv -o three.csv",
+      "version  before  after\na          4000      0\nb          2000   4000\nc          4000   2000\nd             0   2000\ne             0   2000\n"
+        + "\n6000 of 10000 buckets moved.\n2000-3999 a -> b\n4000-5999 a -> d\n8000-9999 c -> e\n",
+    )
+    expect read_file("three.csv") is some(text) and text.contains("\n2000,b,1=a 2=c 3=b 4=a 5=b\n")
+  })
+}
