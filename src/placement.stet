@@ -42,6 +42,16 @@ pub spec fn moves_fewest(before: [Text], after: [Text]) -> Bool {
   }
 }
 
+// True if no other way to give each version as many buckets as it has in `after`, with as few
+// moves, would give more of them their `earlier` owners.
+pub spec fn restores_most(before: [Text], earlier: [Text], after: [Text]) -> Bool {
+  every other: List<Text> {
+    if is_permutation(other, after) and moves(before, other) <= moves(before, after) {
+      moves(earlier, after) <= moves(earlier, other)
+    }
+  }
+}
+
 // True if every bucket that moves goes from a version that shrinks to one that grows.
 pub spec fn is_one_way(before: [Text], after: [Text]) -> Bool {
   before.size == after.size and every bucket, owner in after {
@@ -147,6 +157,7 @@ pub fn restore(previous: [Text], earlier: [Text], stays: [Stay]) -> List<Text> {
   claim result.size == previous.size and same_counts(result, earlier)
   claim is_one_way(previous, result) and moves_fewest(previous, result)
   claim keeps_matches(previous, earlier, result)
+  claim restores_most(previous, earlier, result)
 
   // It's exact whenever that takes no extra moves.
   claim if moves_fewest(previous, earlier) and offer_returns(stays, earlier, previous) {

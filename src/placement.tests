@@ -1,3 +1,4 @@
+import random
 import ./history { History }
 import ./steps
 
@@ -216,5 +217,36 @@ test "any step is restored as far as the fewest moves allow" (first: [Version; 7
       expect spare(previous[bucket], returned, earlier) <= 0
         or spare(earlier[bucket], returned, earlier) >= 0
     }
+  }
+}
+
+// Every order of the names, once each.
+fn arrangements(names: [Text]) -> List<List<Text>> {
+  if names.is_empty() { return [[]] }
+  var all = List<List<Text>>()
+  for at, name in names {
+    if names[..at].has(name) { continue }
+    for rest in arrangements(names[..at] + names[at + 1..]) { all.push([name] + rest) }
+  }
+
+  all
+}
+
+// A choice between returns takes several versions that shrink and several that grow. So the first
+// step has mostly a and b, and the last mostly c and d.
+test "no assignment with the step's counts moves fewer, or as few and restores more" (seed: u64) {
+  var rng = random.new(seed)
+  for _ in 0..5 {
+    past = ["aaabbbcd", "abcde", "abcccddde"].map(pool => {
+      names = owners_of(pool)
+      List.filled_by(6, _ => names[rng.below(names.size)])
+    })
+
+    (earlier, previous) = (past[0], past[2])
+    owners = restore(previous, earlier, steps.past_stays(histories_of(past)))
+    costs = arrangements(earlier)
+      .map(other => (count_moves(previous, other), count_moves(earlier, other)))
+    expect owners.sorted() == earlier.sorted()
+    expect costs.min() == (count_moves(previous, owners), count_moves(earlier, owners))
   }
 }

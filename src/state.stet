@@ -136,6 +136,11 @@ pub fn go_back(step: Int, previous: State?) -> State {
       and placement.keeps_matches(before.owners, then, result.owners)
   }
 
+  // As many get their owners from then as those counts and that few moves allow.
+  claim if succeeds and previous is some(before) and before.histories is some(histories) {
+    placement.restores_most(before.owners, steps.owners_at(histories, step), result.owners)
+  }
+
   // They're the very same buckets, unless that would move more than the counts require.
   claim if succeeds and previous is some(before) and before.histories is some(histories) {
     then = steps.owners_at(histories, step)
