@@ -1,11 +1,7 @@
 # Notes
 
 ## Open questions about the spec
-1. May `--back-to` move more buckets than the counts require? Its ticket gives each version "the
-   buckets that it had then", and doesn't name rules 4 and 15, which that can break. After
-   `a=90 b=10`, `a=90 c=10` and `a=80 b=10 c=10`, restoring step 1 would move 2,000 buckets, where
-   its counts require 1,000. For now the rules win: in just such cases, the counts come back, some
-   buckets don't, and a warning says how many. Going back one step at a time restores them all.
+None.
 
 ## Rules that must always hold
 1. Each of the 10,000 buckets has exactly one owner.
@@ -27,7 +23,8 @@
 14. Without `--overwrite`, no step that `--out` records is lost or altered.
 15. History never changes the counts, or makes more buckets move than they require.
 16. After going back to a step, every version has exactly as many buckets as it had after that step.
-    They're the very same buckets, unless that would break rule 4.
+    They're the very same buckets, unless that would break rule 4. Then as many are restored as those
+    counts and the fewest moves allow.
 17. Going back is recorded like any other change, and without `--overwrite` it loses or alters no
     step.
 18. A weight is never taken for the name of the file to save.
@@ -75,8 +72,8 @@
   of what moved, unless the file is tracked, and running it again in place says that nothing did.
 - `--log` may read a pipe, and exits with 4 if the log can't be printed. `--help` wins over it.
 - Going back never moves a bucket that already has its owner from that step.
-- Where going back can't restore every bucket, it takes the returns one at a time, and doesn't
-  search. So if several versions shrink and several grow, another choice might restore more.
+- Where several choices restore the most buckets, going back keeps to the usual order of returns if
+  that's one of them. Otherwise it takes any, but always the same one for the same histories.
 - The warning comes straight after the save, before the report. If the save fails, the file may
   have been replaced all the same, so the warning begins "if the assignment was saved".
 - The warning's advice is the same for any file. But a step that was written by hand, and moves more

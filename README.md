@@ -108,8 +108,9 @@ other STEP, or a weight or `--log` beside it, exits with 2 and writes nothing.
 to both give up buckets and get others, as b would in the example above. Then every version gets its
 count back, but not all of its buckets. The run succeeds, and a warning on standard error says how
 many buckets weren't restored, even if the report can't be printed. A bucket that already has its
-owner from that step stays. Among the rest, the returns to that step's owners come first, and the
-usual rules pick any other moves.
+owner from that step stays. Of the rest, as many go back as the counts and the fewest moves allow,
+in the usual order of returns unless another choice restores more. The usual rules pick any other
+moves.
 
 **After a warning,** go back one step at a time to get every bucket back. That works for any steps
 that this program made. Start where the warning says, which is one less than the saved file's last
@@ -175,6 +176,9 @@ the run read it.
   counts would move fewer.
 - Every version gets the very same buckets too, unless that would move more than the counts require.
   If it would, a version may get none of its old buckets back.
+- No assignment with those counts and as few moves would restore more buckets. Where some aren't
+  restored, this is checked on every call, before anything is saved. It's proved that an answer
+  which passes is a best one, and only tested that the search always finds one that does.
 - A bucket that already has its owner from that step never moves.
 
 **The steps**
@@ -214,8 +218,8 @@ Parsing, allocating and making the file's text, the report and the log never loo
 ## What's only tested
 - Which characters make a name valid, in a weight or in a file. The proofs call the same functions as
   the code does.
-- Where going back can't restore every bucket, which of the others move, and the warning. That going
-  back one step at a time restores them all.
+- Where going back can't restore every bucket, which of the best answers it takes, and the warning.
+  That going back one step at a time restores them all.
 - Laying the table's cells out in columns, and that neighbors with the same move share a line.
 - That the log shows every step's report once, in order and under the right `Step` line.
 - The code around the proved parts: the options, reading STEP as a number, reading files and pipes,

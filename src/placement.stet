@@ -1,6 +1,8 @@
 // Decides which buckets each version gets, once the counts are known. A list of owners has the name
 // of one version for each bucket.
 
+import ./matching
+
 part proofs/placement
 
 // How many buckets each version is due.
@@ -149,17 +151,129 @@ pub fn reassign(previous: [Text], counts: Counts, stays: [Stay]) -> List<Text> {
   owners
 }
 
-// Gives each version as many buckets as it has in `earlier`, and the same ones as far as that takes
-// no extra moves. Only a bucket whose owner differs from `earlier` can move. The returns that
-// restore one come first, and then it's as in `reassign`.
+// Gives each version as many buckets as it has in `earlier`, and as many of the same ones as it can
+// with no extra moves. Only a bucket whose owner differs from `earlier` can move. The returns keep
+// the order of `stays`, unless another choice restores more.
 pub fn restore(previous: [Text], earlier: [Text], stays: [Stay]) -> List<Text> {
   proved require previous.size == earlier.size and are_within(stays, previous.size)
+  proved require offer_returns(stays, earlier, previous)
   claim result.size == previous.size and same_counts(result, earlier)
   claim is_one_way(previous, result) and moves_fewest(previous, result)
   claim keeps_matches(previous, earlier, result)
   claim restores_most(previous, earlier, result)
 
   // It's exact whenever that takes no extra moves.
+  claim if moves_fewest(previous, earlier) { result == earlier }
+
+  usual = restore_in_order(previous, earlier, stays)
+  if usual == earlier { return usual }
+
+  returnable = returnable_buckets(previous, earlier)
+  best = matching.find(previous, earlier, returnable, surpluses(previous, earlier))
+  if is_best(previous, earlier, usual, returnable, best.group) { return usual }
+
+  chosen =
+    stays.filter(stay => best.buckets.has(stay.bucket) and stay.version == earlier[stay.bucket])
+  owners = restore_in_order(previous, earlier, chosen + stays)
+  if not is_best(previous, earlier, owners, returnable, best.group) {
+    panic("a maximum flow is as large as its minimum cut")
+  }
+
+  owners
+}
+
+// How many more buckets each version has than it had.
+fn surpluses(previous: [Text], earlier: [Text]) -> Map<Text, Int> {
+  proved require previous.size == earlier.size
+  claim every name: Text {
+    (result.get(name) else 0) == previous.count_of(name) - earlier.count_of(name)
+  }
+
+  var spare = Map<Text, Int>()
+  for bucket, owner in previous {
+    invariant every name: Text {
+      (spare.get(name) else 0)
+        == previous[..bucket].count_of(name) - earlier[..bucket].count_of(name)
+    }
+
+    spare.get_or_insert(owner, 0) += 1
+    spare.get_or_insert(earlier[bucket], 0) -= 1
+  }
+
+  spare
+}
+
+// True if `returnable` marks the buckets whose return is from a version that shrinks to one that
+// grows. Any other return would be an extra move.
+spec fn marks_returns(returnable: [Bool], previous: [Text], earlier: [Text]) -> Bool {
+  returnable.size == previous.size == earlier.size and every bucket, owner in previous {
+    returnable[bucket]
+      == (previous.count_of(owner) > earlier.count_of(owner)
+        and previous.count_of(earlier[bucket]) < earlier.count_of(earlier[bucket]))
+  }
+}
+
+fn returnable_buckets(previous: [Text], earlier: [Text]) -> List<Bool> {
+  proved require previous.size == earlier.size
+  claim marks_returns(result, previous, earlier)
+
+  spare = surpluses(previous, earlier)
+  List.filled_by(
+    previous.size,
+    bucket => (spare.get(previous[bucket]) else 0) > 0 and (spare.get(earlier[bucket]) else 0) < 0,
+  )
+}
+
+// True if `group` shows that `owners` can't be bettered. A move can restore one bucket at most. The
+// group has to lose so many buckets, and any that it loses beyond its returnable ones restore none.
+fn is_best(
+  previous: [Text],
+  earlier: [Text],
+  owners: [Text],
+  returnable: [Bool],
+  group: Set<Text>,
+) -> Bool {
+  proved require marks_returns(returnable, previous, earlier) and owners.size == previous.size
+  proved require same_counts(owners, earlier)
+  proved require is_one_way(previous, owners) and moves_fewest(previous, owners)
+  claim if result { restores_most(previous, earlier, owners) }
+
+  leaving = List.filled_by(
+    previous.size,
+    bucket => returnable[bucket] and group.has(previous[bucket]) and not group.has(earlier[bucket]),
+  )
+  lost = previous.count(name => group.has(name)) - owners.count(name => group.has(name))
+  restored = count_moves(earlier, previous) - count_moves(earlier, owners)
+  proof a_group_limits_returns(
+    previous,
+    earlier,
+    owners,
+    returnable,
+    leaving,
+    name => group.has(name),
+  )
+  restored == count_moves(previous, owners) - (lost - leaving.count(leaves => leaves))
+}
+
+pub fn count_moves(before: [Text], after: [Text]) -> Int {
+  proved require before.size == after.size
+  claim result == moves(before, after)
+
+  var moved = 0
+  for bucket, owner in before {
+    if owner != after[bucket] { moved += 1 }
+  }
+
+  moved
+}
+
+// The returns that restore a bucket come first, in the order of `stays`, and then it's as in
+// `reassign`.
+fn restore_in_order(previous: [Text], earlier: [Text], stays: [Stay]) -> List<Text> {
+  proved require previous.size == earlier.size and are_within(stays, previous.size)
+  claim result.size == previous.size and same_counts(result, earlier)
+  claim is_one_way(previous, result) and moves_fewest(previous, result)
+  claim keeps_matches(previous, earlier, result)
   claim if moves_fewest(previous, earlier) and offer_returns(stays, earlier, previous) {
     result == earlier
   }

@@ -191,7 +191,7 @@ test "the buckets that can't be restored go by their other returns, and then by 
   expect restored(["mmhg", "ssmm"]) == "ghmm"
 }
 
-fn count_moves(before: [Text], after: [Text]) -> Int {
+fn differences(before: [Text], after: [Text]) -> Int {
   List.filled_by(before.size, bucket => Int(before[bucket] != after[bucket])).sum()
 }
 
@@ -205,8 +205,8 @@ test "any step is restored as far as the fewest moves allow" (first: [Version; 7
   for earlier in past {
     owners = restore(previous, earlier, steps.past_stays(histories_of(past)))
     fewest = Version.all.sum(version => max(spare(version.name, previous, earlier), 0))
-    expect owners.sorted() == earlier.sorted() and count_moves(previous, owners) == fewest
-    expect (owners == earlier) == (count_moves(previous, earlier) == fewest)
+    expect owners.sorted() == earlier.sorted() and differences(previous, owners) == fewest
+    expect (owners == earlier) == (differences(previous, earlier) == fewest)
 
     // With the other returns undone, none of the buckets that are still astray could go back.
     returned =
@@ -245,8 +245,16 @@ test "no assignment with the step's counts moves fewer, or as few and restores m
     (earlier, previous) = (past[0], past[2])
     owners = restore(previous, earlier, steps.past_stays(histories_of(past)))
     costs = arrangements(earlier)
-      .map(other => (count_moves(previous, other), count_moves(earlier, other)))
+      .map(other => (differences(previous, other), differences(earlier, other)))
     expect owners.sorted() == earlier.sorted()
-    expect costs.min() == (count_moves(previous, owners), count_moves(earlier, owners))
+    expect costs.min() == (differences(previous, owners), differences(earlier, owners))
+
+    // The usual order of returns is only left for a better answer.
+    usual = restore_in_order(previous, earlier, steps.past_stays(histories_of(past)))
+    expect owners == usual or differences(earlier, owners) < differences(earlier, usual)
   }
+}
+
+test "a return gives way if that lets another bucket be restored too" {
+  expect restored(["aabcc", "ccdcc", "cbdbe"]) == "caabc"
 }

@@ -57,13 +57,7 @@ pub fn State.keeps_steps_of(self, live: State) -> Bool {
 pub fn State.count_changed_since(self, step: Int) -> Int {
   claim result == placement.moves(steps.owners_at(@all_histories(), step), @owners)
 
-  then = steps.owners_at(@all_histories(), step)
-  var changed = 0
-  for bucket, owner in then {
-    if owner != @owners[bucket] { changed += 1 }
-  }
-
-  changed
+  placement.count_moves(steps.owners_at(@all_histories(), step), @owners)
 }
 
 // True if `later` has the steps of `before` as they were, and one more just if a bucket moved.

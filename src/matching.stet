@@ -1,0 +1,41 @@
+// Finds the most buckets that can go back to their earlier owners together, as a maximum flow from
+// the versions that shrink to those that grow. None of this is proved, so the caller checks it.
+
+import graph
+
+// `group` is the versions on the source's side of a minimum cut, which shows that no more can.
+pub data Matching { buckets: Set<Int>, group: Set<Text> }
+
+const source = 0
+const sink = 1
+
+// `surpluses` has how many buckets each version gives up, which is negative if it gets some.
+pub fn find(
+  previous: [Text],
+  earlier: [Text],
+  returnable: [Bool],
+  surpluses: Map<Text, Int>,
+) -> Matching {
+  var nodes = Map<Text, Int>(), edges = List<(Int, Int)>(), capacities = List<u32>()
+  for version, surplus in surpluses {
+    node = sink + 1 + nodes.size
+    nodes[version] = node
+    edges.push(if surplus > 0 { (source, node) } else { (node, sink) })
+    capacities.push(u32(surplus.abs()))
+  }
+
+  // After the versions' edges, there's one for each bucket.
+  for bucket, is_returnable in returnable {
+    edges.push((nodes[previous[bucket]], nodes[earlier[bucket]]))
+    capacities.push(if is_returnable { 1 } else { 0 })
+  }
+
+  network = graph.Network.from_edges(sink + 1 + nodes.size, edges) else panic("each node is listed")
+  flow = network.max_flow(source, sink, capacities)
+  var buckets = Set<Int>()
+  for bucket, amount in flow.edge_flows[nodes.size..] {
+    if amount > 0 { buckets.add(bucket) }
+  }
+
+  Matching { buckets, group: Set.of(nodes.keys().filter(name => flow.is_source_side[nodes[name]])) }
+}
