@@ -1,6 +1,8 @@
 // These tests run the real main on a simulated machine. Each command starts with an option, since
 // the simulator would take a leading VERSION=WEIGHT for an environment variable.
 import big { Integer }
+import file_details
+import sim
 import server/scenarios {
   CommandResult, check_all_or_nothing, check_concurrent, read_file, run_command, start_command,
 }
@@ -1091,5 +1093,33 @@ test "going back strands no more buckets than it must" with scenarios {
         + "\n6000 of 10000 buckets moved.\n2000-3999 a -> b\n4000-5999 a -> d\n8000-9999 c -> e\n",
     )
     expect read_file("three.csv") is some(text) and text.contains("\n2000,b,1=a 2=c 3=b 4=a 5=b\n")
+  })
+}
+
+// Points the link at `target` in one step, as `ln -sfn` does.
+fn point(link: Path, target: Path) {
+  file_details.make_symlink(target, "new_link")
+  io.rename("new_link", link)
+}
+
+test "a link that's moved while a run waits doesn't carry one file's steps to another"
+    with scenarios {
+  with_tool(() => {
+    roll_out("a.csv", ["a=1", "a=1 x=1"])
+    roll_out("b.csv", ["b=1"])
+    before = (read_file("a.csv"), read_file("b.csv"))
+    point("live.csv", "a.csv")
+
+    // The first run's slow save keeps the second waiting.
+    scenarios.set_disk_fault(:slow(2s))
+    first = start_command("-p a.csv -o a.csv a=1 x=1")
+    scenarios.wait(1s)
+    second = start_command("-p live.csv -o live.csv --overwrite n=1")
+    scenarios.wait(500ms)
+    point("live.csv", "b.csv")
+
+    expect first.wait_for_exit(1m) == 0 and second.wait_for_exit(1m) == 2
+    expect second.stdout() == "" and second.stderr().contains("link")
+    expect (read_file("a.csv"), read_file("b.csv")) == before
   })
 }
