@@ -29,6 +29,7 @@ None.
     step.
 18. A weight is never taken for the name of the file to save.
 19. Whenever going back saves a file with buckets unrestored, it warns how many.
+20. A change in place never gives a file another file's steps.
 
 ## Other rules
 - The minimum of one bucket wins over the whole part. With weights 99,998, 1 and 1, the first gets
@@ -67,6 +68,9 @@ None.
 - A run that goes ahead saves `--out` in the usual layout, even if no bucket changes owner.
 - `--previous` may be a pipe, such as /dev/stdin. It's read once, and other runs don't wait for it.
 - `--out` is a regular file or a link to one, and can't be a pipe or a device.
+- A change is in place if `--previous` and `--out` are spelled alike, or lead to one file at the start
+  or in the run's turn. A hard link counts as a copy. Otherwise, if `--out` is a link that's moved
+  during the run, its old target may be the one that's saved.
 - The report leaves out a version that has no buckets either before or after.
 - The report is only printed, after the save. A run that is killed between the two leaves no record
   of what moved, unless the file is tracked, and running it again in place says that nothing did.

@@ -47,6 +47,11 @@ To redo a preview, or repair a damaged file from a copy, add `--overwrite`. It r
 whatever it holds, so the report may not be what happened to that file. Without `--previous` it has
 no effect.
 
+A change in place works from the very file that it saves. If a link is pointed elsewhere during the
+run, so that it would read one file and save another, it exits with 2 and writes nothing, even with
+`--overwrite`. Give both options the same path to be sure of that. Two different paths through one
+link are compared at the start and again in the run's turn, which a link that keeps moving can elude.
+
 - **Weights** are exact decimals of any size, and only their ratios matter. A version that you leave
   out gets nothing, as if its weight were 0.
 - **The file** is CSV: the header `bucket,version`, and a row for each bucket from 0 to 9999.
@@ -59,7 +64,7 @@ no effect.
 | Exit code | Meaning |
 |-|-|
 | 1 | The request is impossible: a version is listed twice, no weight is positive, or more than 10,000 are. |
-| 2 | An argument, the previous file or the `--log` file is wrong, or `--out` holds something that this run may not replace. |
+| 2 | An argument, the previous file or the `--log` file is wrong, `--out` holds something that this run may not replace, or a link was moved during a change in place. |
 | 3 | The file may not have been saved. |
 | 4 | The file was saved, but the report couldn't be printed. Or the log couldn't be. |
 
@@ -227,6 +232,7 @@ Parsing, allocating and making the file's text, the report and the log never loo
   through the whole command.
 - That a refusal writes nothing, that a crash or a failing disk leaves the old file or the new one,
   and that runs on the same file take turns, so that `--out` is checked as the last one left it.
+- That a weight isn't taken for `--out`, and that a moved link doesn't give a file another's steps.
 - That it doesn't panic. Any index or arithmetic that isn't proved safe is checked at run time.
 - Its speed. With 10,000 versions it takes under a second. If one of thousands of weights has 5,000
   digits it can take seconds, and with 100,000, over a minute and a gigabyte. On a year's history, of

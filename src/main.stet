@@ -54,15 +54,34 @@ table Exit     | code: u8 {
 
 type Failure { exit: Exit, message: LogLine }
 
+fn read_input(path: Path) -> Text {
+  io.read_text(path) catch e { fail Failure { exit: :bad_input, message: "{e}" } }
+}
+
 // `role` names the file in a message.
-fn read_state(path: Path, role: LogLine) -> State {
-  text = io.read_text(path) catch e { fail Failure { exit: :bad_input, message: "{e}" } }
+fn decode_state(text: Str, role: LogLine) -> State {
   assignment_file.decode(text) catch damage {
     fail Failure { exit: :bad_input, message: "{role} is damaged: {damage}" }
   }
 }
 
-fn read_previous(path: Path) -> State { read_state(path, "the previous assignment") }
+fn decode_previous(text: Str) -> State { decode_state(text, "the previous assignment") }
+
+// Whether the path is absolute, and the names along it.
+fn spelling(path: Path) -> (Bool, List<Text>) {
+  text = path.display()
+  (
+    text.starts_with("/"),
+    text.split('/').filter(name => name is not "" | ".").map(name => "{name}"),
+  )
+}
+
+// The spelling settles it even while a link is moving. Otherwise it goes by where the paths lead,
+// and not by the file, since a hard link is only a copy once either name is saved. If a path can't
+// be followed, the read or the save explains that.
+fn is_in_place(previous: Path, out: Path) -> Bool {
+  spelling(previous) == spelling(out) or (io.is_within(previous, out) catch _ { false })
+}
 
 // A device such as a terminal counts too. A path that is missing doesn't.
 fn is_pipe(path: Path) -> Bool {
@@ -282,19 +301,32 @@ fn reassign(
   proved require is_valid(request)
 
   var summary = "", warning: Warning? = none
+  was_in_place = previous_path is some(path) and is_in_place(path, out)
 
   // A pipe is read before the turn, since it may be slow, and a turn starts again if another
   // program changes the file.
   var previous: State? = none, previous_file = previous_path
   if previous_path is some(path) and is_pipe(path) {
-    previous = read_previous(path)
-    previous_file = none
+    previous = decode_previous(read_input(path))
+    if not was_in_place { previous_file = none }
   }
 
   // Runs that write the same file take turns. A previous file is read during the turn, so if it's
   // that file, the moves are counted from what is really being replaced.
   io.update(out, existing => {
-    if previous_file is some(path) { previous = read_previous(path) }
+    if previous_file is some(path) {
+      // The file to replace was chosen before the wait, and a link may lead elsewhere by now.
+      text = read_input(path)
+      if existing != text.bytes and (was_in_place or io.is_same_file(path, out)) {
+        fail Failure {
+          exit: :bad_input,
+          message: "the file changed during the run, as when a link is moved, so nothing was saved",
+        }
+      }
+
+      previous = decode_previous(text)
+    }
+
     change = plan(request, previous, existing, overwrite, track)
     summary = change.summary
     warning = change.warning
@@ -310,7 +342,9 @@ fn reassign(
 }
 
 fn print_log(path: Path) {
-  io.write_stdout(log.describe(read_state(path, "the --log file"))) catch io.Error(e) {
+  io.write_stdout(
+    log.describe(decode_state(read_input(path), "the --log file"))
+  ) catch io.Error(e) {
     fail Failure { exit: :report_lost, message: "the log is incomplete: {e}" }
   }
 }

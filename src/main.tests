@@ -1177,3 +1177,17 @@ test "whenever a link is moved, a change in place adds to one file's own steps o
     expect run_command("-p copy -o copy n=1") == ran and read_file("copy") == after[saved]
   })
 }
+
+// Saving either name parts the two, so the run that comes second has a stale copy.
+test "a hard link to --out is a copy, and not the file itself" with scenarios {
+  set_time_limit(120s)
+  with_tool(() => {
+    file_details.make_hard_link("live", "hard")
+    scenarios.set_disk_fault(:slow(2s))
+    first = start_command("-p live -o live next=1")
+    scenarios.wait(1s)
+    second = run_command("-p hard -o live --overwrite canary=25 stable=75")
+    expect first.wait_for_exit(1m) == 0 and second.exit_code == 0
+    expect read_file("live") == at_25_percent()
+  })
+}
