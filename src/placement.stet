@@ -224,8 +224,9 @@ fn returnable_buckets(previous: [Text], earlier: [Text]) -> List<Bool> {
   )
 }
 
-// True if `group` shows that `owners` can't be bettered. A move can restore one bucket at most. The
-// group has to lose so many buckets, and any that it loses beyond its returnable ones restore none.
+// True if `group` shows that `owners` can't be bettered. Each move restores one bucket at most. But
+// the group has to lose `lost` buckets to other versions, and only those in `leaving` can be
+// restored that way, so any more are moves that restore nothing.
 fn is_best(
   previous: [Text],
   earlier: [Text],

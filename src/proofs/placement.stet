@@ -68,6 +68,7 @@ proof fn returns_add_no_moves(previous: [Text], counts: Counts, stays: [Stay], a
   claim is_one_way(previous, after) and moves_fewest(previous, after)
   claim every bucket, owner in returned { owner == previous[bucket] or after[bucket] == owner }
 
+  // So a version that had too few still has no more than its count, and the reverse.
   returns_go_toward_counts(previous, counts, stays)
 
   // Returns and the later moves all go into the versions that had too few, from those that didn't.
@@ -155,6 +156,7 @@ proof fn fewest_moves_are_one_way(before: [Text], after: [Text], other: List<Tex
   require same_counts(other, after) and is_one_way(before, other)
   claim is_one_way(after, before)
 
+  // `other` is one of the ways that `after` has to match.
   prove is_permutation(other, after)
   prove moves(before, after) <= moves(before, other)
 
@@ -191,10 +193,8 @@ proof fn a_group_limits_returns(
       moves(earlier, previous) - moves(earlier, other) <= moves(previous, owners) - wasted
     }
   } by {
-    prove moves_fewest(previous, other)
-    prove same_counts(owners, other)
+    // With that few moves, only returnable buckets can be restored.
     fewest_moves_are_one_way(previous, other, owners)
-    prove other.count(in_group) == owners.count(in_group)
     each_move_restores_one_at_most(previous, earlier, other, leaving, in_group)
   }
 }
@@ -218,13 +218,6 @@ proof fn each_move_restores_one_at_most(
   if after.size > 0 {
     last = after.size - 1
     moves_up_to_last(earlier, previous)
-    moves_up_to_last(earlier, after)
-    moves_up_to_last(previous, after)
-    prove previous.count(in_group)
-      == previous[..last].count(in_group) + Int(in_group(previous[last]))
-    prove after.count(in_group) == after[..last].count(in_group) + Int(in_group(after[last]))
-    prove leaving.count(leaves => leaves)
-      == leaving[..last].count(leaves => leaves) + Int(leaving[last])
     each_move_restores_one_at_most(
       previous[..last],
       earlier[..last],
