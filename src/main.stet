@@ -308,6 +308,8 @@ fn reassign(
   var previous: State? = none, previous_file = previous_path
   if previous_path is some(path) and is_pipe(path) {
     previous = decode_previous(read_input(path))
+
+    // --out can't be a pipe, so a run in place only gets a turn if a link has moved to a file.
     if not was_in_place { previous_file = none }
   }
 
