@@ -1191,3 +1191,77 @@ test "a hard link to --out is a copy, and not the file itself" with scenarios {
     expect read_file("live") == at_25_percent()
   })
 }
+
+test "a plain file keeps to the rules through ties, decimals, refusals and tiny weights"
+    with scenarios {
+  with_tool(() => {
+    files = io.list_names(".")
+    expect run_command("-o live.csv c=1 off=0 b=1 a=1") == CommandResult {
+      stdout: "version  buckets\na           3334\nb           3333\nc           3333\n"
+        + "\nThis is a first assignment, so nothing moved.\n",
+    }
+
+    expect run_command("-p live.csv -o live.csv a=0.1 b=.2 c=0.40") == CommandResult {
+      stdout: "version  before  after\na          3334   1429\nb          3333   2857\nc          3333   5714\n"
+        + "\n2381 of 10000 buckets moved.\n1429-3333 a -> c\n6191-6666 b -> c\n",
+    }
+
+    expect_refusal(
+      "-p live.csv -o live.csv a=1 b=1 a=0",
+      1,
+      `"a" is listed twice: give each version one weight`,
+    )
+    expect_refusal(
+      "-p live.csv -o live.csv a=0 b=0.0",
+      1,
+      "no version has a positive weight, so the buckets would have no owner",
+    )
+    expect_refusal(
+      "-p short -o new a=1",
+      2,
+      "the previous assignment is damaged: bucket 1 has no owner",
+    )
+    expect_refusal(
+      "--back-to 1 -p live.csv -o live.csv",
+      2,
+      "--back-to needs a tracked --previous, and this one is plain",
+    )
+
+    expect run_command("-p live.csv -o live.csv c=99998 b=1 -- -old=1") == CommandResult {
+      stdout: "version  before  after\n-old          0      1\na          1429      0\nb          2857      1\nc          5714   9998\n"
+        + "\n4285 of 10000 buckets moved.\n0 a -> -old\n1-1428 a -> c\n3335-6190 b -> c\n",
+    }
+
+    expect run_command("--log live.csv") == CommandResult {
+      stdout: "Step 1\nversion  buckets\n-old           1\nb              1\nc           9998\n"
+        + "\nThis is a first assignment, so nothing moved.\n",
+    }
+
+    expect read_file("live.csv") == file_of([("-old", 1), ("c", 3333), ("b", 1), ("c", 6665)])
+    expect read_file("short") == "bucket,version\n0,a\n"
+    expect io.list_names(".") == (files + ["live.csv"]).sorted()
+  })
+}
+
+test "a weight that starts like a negative number needs no -- before it" with scenarios {
+  with_tool(() => {
+    name = each("-1", "-.5", "-1a")
+    expect run_command("-o new stable=95 {name}=5").exit_code == 0
+    expect read_file("new") == file_of([(name, 500), ("stable", 9500)])
+  })
+}
+
+test "if --out has both other owners and other steps, the message depends on --previous"
+    with scenarios {
+  with_tool(() => {
+    scenarios.write_file("out", tracked_at_25_percent())
+    expect_refusal(
+      "-p live -o out a=1",
+      2,
+      "--out doesn't hold the previous assignment: name what is live in --previous, "
+        + "or add --overwrite to replace it anyway",
+    )
+    expect_refusal("-o out a=1", 2, loses_steps)
+    expect read_file("out") == tracked_at_25_percent()
+  })
+}
