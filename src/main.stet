@@ -1,58 +1,15 @@
-// buckets [--track] [--previous FILE [--overwrite]] --out FILE VERSION=WEIGHT...
-// buckets --back-to STEP --previous FILE [--overwrite] --out FILE
-// buckets --log FILE
+// The buckets command. It saves a new assignment and prints the report, or prints a file's log.
 
 import cli
 import io
-import ./allocation { Assignment, Weight }
 import ./assignment_file
+import ./failure { Failure }
 import ./log
+import ./options { Options }
 import ./report
+import ./requests { Request }
 import ./state { State }
-import ./steps
-import ./weights
-
-// Divides 10,000 traffic buckets among versions by weight, and says which buckets moved.
-data Options {
-  weights: List<Text>,  // a weight for each version, as in stable=99.5 canary=0.5
-  previous: cli.File?,  // the assignment to move as few buckets from as possible
-  out: cli.File?,       // where to write, which may be the previous file (required without --log)
-  overwrite: Bool,      // with --previous, replace the --out file whatever it holds
-  track: Bool,          // save each bucket's history too, so that it can go back to a past owner
-  back_to: Text?,       // in place of weights, go back to this step of a tracked --previous
-  log: cli.File?,       // print every step in this file, and do nothing else
-}
-  where log is not none or not (out is some(file) and looks_like_a_weight(file.text())),
-    "--out looks like a weight: give it the file to save, and write ./NAME if that really is the file's name",
-    back_to is none or (weights.is_empty() and log is none),
-    "--back-to can't be given with a weight or --log",
-    back_to is none or previous is not none, "--back-to needs --previous",
-    out is not none or log is not none, "--out is needed",
-    log is none
-      or (weights.is_empty() and previous is none and out is none and not overwrite and not track),
-    "--log can't be given with a weight or another option"
-
-Options is cli.Cli {
-  weights as "VERSION=WEIGHT",
-  previous as "-p --previous FILE",
-  out as "-o --out FILE",
-  back_to as "--back-to STEP",
-  log as "--log FILE"
-}
-
-// If a script's `-o $OUT` has an empty variable, the first weight takes the file's place.
-fn looks_like_a_weight(name: Str) -> Bool {
-  weights.is_weight(name) and not ["./", "../", "/"].any(start => name.starts_with(start))
-}
-
-table Exit     | code: u8 {
-  impossible   | 1
-  bad_input    | 2
-  write_failed | 3
-  report_lost  | 4
-}
-
-type Failure { exit: Exit, message: LogLine }
+import ./warnings { Warning }
 
 fn read_input(path: Path) -> Text {
   io.read_text(path) catch e { fail Failure { exit: :bad_input, message: "{e}" } }
@@ -87,83 +44,6 @@ fn is_in_place(previous: Path, out: Path) -> Bool {
 fn is_pipe(path: Path) -> Bool {
   found = io.stat(path) catch e { fail Failure { exit: :bad_input, message: "{e}" } }
   found is some(stat) and stat.kind is not :file | :folder
-}
-
-// What a run is asked to do.
-type Request = divide(wanted: List<Weight>) | go_back(step: Int)
-
-spec fn is_valid(request: Request) -> Bool {
-  if request is :divide(wanted) { state.has_valid_weights(wanted) } else { true }
-}
-
-spec fn is_possible(request: Request, previous: State?) -> Bool {
-  match request {
-    :divide(wanted) => allocation.is_possible(wanted)
-    :go_back(step) => state.has_step(previous, step)
-  }
-}
-
-fn parse_request(options: Options) -> Request {
-  claim if succeeds { is_valid(result) }
-
-  if options.back_to is some(digits) {
-    step = digits.parse_digits(10) else fail Failure {
-      exit: :bad_input,
-      message: "--back-to needs the number of a step in --previous, in plain digits",
-    }
-
-    return :go_back(step)
-  }
-
-  wanted = weights.parse(options.weights) catch e {
-    fail Failure { exit: :bad_input, message: "{e}" }
-  }
-
-  :divide(wanted)
-}
-
-fn next_state(request: Request, previous: State?, track: Bool) -> State {
-  proved require is_valid(request)
-  claim succeeds == is_possible(request, previous)
-  claim if succeeds {
-    match request {
-      :divide(wanted) => result == state.next(wanted, previous, track)
-      :go_back(step) => result == state.go_back(step, previous)
-    }
-  }
-
-  match request {
-    :divide(wanted) => state.next(wanted, previous, track) catch refusal {
-      fail Failure { exit: :impossible, message: "{refusal}" }
-    }
-    :go_back(step) => state.go_back(step, previous) catch reason {
-      message: LogLine = match reason {
-        :not_tracked => "--back-to needs a tracked --previous, and this one is plain"
-        :out_of_range(last) => "--back-to needs a step from 1 to {last}, the last in --previous"
-      }
-
-      fail Failure { exit: :bad_input, message }
-    }
-  }
-}
-
-// Going back to `step` left `unrestored` buckets with another owner. `last_step` is the saved
-// file's.
-data Warning { unrestored: Int, step: Int, last_step: Int }
-
-Warning is Shown {
-  fn text(self) -> LogLine {
-    what: LogLine = "--back-to restored the counts, but left {@unrestored} of the buckets with another owner than at that step, since no more move than the counts require"
-    way_out: LogLine = "Going back one step at a time restores every bucket, but traffic passes through each of those steps"
-    "{what}. {way_out}. On the saved file, start with --back-to {@last_step - 1} and count down to {@step}."
-  }
-}
-
-fn find_warning(request: Request, saved: State) -> Warning? {
-  :go_back(step) = request else return none
-  unrestored = saved.count_changed_since(step)
-  if unrestored == 0 { return none }
-  Warning { unrestored, step, last_step: steps.last_step(saved.all_histories()) }
 }
 
 // What to save, and what to print once it's saved.
@@ -202,19 +82,19 @@ fn plan(
   overwrite: Bool,
   track: Bool,
 ) -> Change {
-  proved require is_valid(request)
+  proved require requests.is_valid(request)
   claim terminates
 
   // The next run will read just what was allocated, and that's what the report describes.
   claim if succeeds {
-    saved = next_state(request, previous, track)
+    saved = requests.next_state(request, previous, track)
     assignment_file.holds(result.contents, saved)
       and result.summary == report.describe(previous?.owners, saved.owners)
   }
 
   // No bucket in --out changes owner unless the report is that of the real change.
   claim if succeeds and not overwrite and existing is some(bytes) {
-    saved = next_state(request, previous, track)
+    saved = requests.next_state(request, previous, track)
     every live: State {
       if assignment_file.holds(bytes, live) {
         saved.owners == live.owners or result.summary == report.describe(live.owners, saved.owners)
@@ -224,7 +104,7 @@ fn plan(
 
   // No step that --out records is lost or altered, unless --overwrite comes with --previous.
   claim if succeeds and (not overwrite or previous is none) and existing is some(bytes) {
-    saved = next_state(request, previous, track)
+    saved = requests.next_state(request, previous, track)
     every live: State {
       if bytes.utf8() is not none and assignment_file.holds(bytes, live) {
         saved.keeps_steps_of(live)
@@ -240,8 +120,8 @@ fn plan(
   }
 
   claim if previous is none and track and is_in_use and existing is some(bytes) {
-    if is_possible(request, previous) {
-      saved = next_state(request, previous, track)
+    if requests.is_possible(request, previous) {
+      saved = requests.next_state(request, previous, track)
       succeeds
         == (assignment_file.try_decode(bytes) is some(live)
           and live.owners == saved.owners
@@ -252,8 +132,8 @@ fn plan(
   // Without --overwrite, a change replaces the previous assignment or the new one if it keeps that
   // file's steps, and no other file.
   claim if previous is some(before) and not overwrite and is_in_use and existing is some(bytes) {
-    if is_possible(request, previous) {
-      saved = next_state(request, previous, track)
+    if requests.is_possible(request, previous) {
+      saved = requests.next_state(request, previous, track)
       succeeds
         == (assignment_file.try_decode(bytes) is some(live)
           and (live.owners == before.owners or live.owners == saved.owners)
@@ -262,7 +142,7 @@ fn plan(
   }
 
   // Nothing else stops a possible request, and --out never hides that one is impossible.
-  claim if is_possible(request, previous) {
+  claim if requests.is_possible(request, previous) {
     if not is_in_use or (previous is not none and overwrite) { succeeds }
   } else if request is :go_back(_) {
     fails Failure { exit: :bad_input, .. }
@@ -270,7 +150,7 @@ fn plan(
     fails Failure { exit: :impossible, .. }
   }
 
-  saved = next_state(request, previous, track)
+  saved = requests.next_state(request, previous, track)
   contents = assignment_file.encode(saved)
   prove every other: State {
     if assignment_file.holds(contents, other) { other == saved }
@@ -286,7 +166,7 @@ fn plan(
   }
 
   summary = report.describe(previous?.owners, saved.owners)
-  Change { contents, summary, warning: find_warning(request, saved) }
+  Change { contents, summary, warning: warnings.find(request, saved) }
 }
 
 // Saves the new assignment, and returns the report. Any warning is given here, so that it doesn't
@@ -298,7 +178,7 @@ fn reassign(
   overwrite: Bool,
   track: Bool,
 ) -> Text {
-  proved require is_valid(request)
+  proved require requests.is_valid(request)
 
   var summary = "", warning: Warning? = none
   was_in_place = previous_path is some(path) and is_in_place(path, out)
@@ -362,7 +242,7 @@ fn run(options: Options) {
   if options.log is some(file) { return print_log(file.path()) }
 
   out = options.out else panic("Options has --out unless it has --log")
-  request = parse_request(options)
+  request = requests.parse(options)
   summary =
     reassign(request, options.previous?.path(), out.path(), options.overwrite, options.track)
   io.write_stdout(summary) catch e {
@@ -376,6 +256,7 @@ fn run(options: Options) {
 fn main() -> u8 {
   // If the last value won, the weight -old=5 would be taken for -o ld=5, and replace --out.
   options = cli.read<Options>("buckets", reject_repeats: true) catch e { return cli.report(e) }
+
   run(options) catch failure {
     return io.report(failure.exit.code, "buckets: {failure.message}")
   }
