@@ -3,10 +3,10 @@
 import cli
 import io
 import ./assignment_file
+import ./changes
 import ./failure { Failure }
 import ./log
 import ./options { Options }
-import ./report
 import ./requests { Request }
 import ./state { State }
 import ./warnings { Warning }
@@ -44,129 +44,6 @@ fn is_in_place(previous: Path, out: Path) -> Bool {
 fn is_pipe(path: Path) -> Bool {
   found = io.stat(path) catch e { fail Failure { exit: :bad_input, message: "{e}" } }
   found is some(stat) and stat.kind is not :file | :folder
-}
-
-// What to save, and what to print once it's saved.
-data Change { contents: Text, summary: Text, warning: Warning? }
-
-// Why --out can't be replaced.
-table Conflict   | message: LogLine {
-  already_exists | "the --out file already exists: name it in --previous too, or remove it to start again"
-  not_previous   | "--out doesn't hold the previous assignment: name what is live in --previous, or add --overwrite to replace it anyway"
-  loses_steps    | "--out has steps that this run would drop or alter: name it in --previous, or give --overwrite with --previous to replace it anyway"
-}
-
-// `held` is what --out holds, and `contents` is the text of `saved`, which would take its place.
-fn find_conflict(held: [u8], previous: State?, saved: State, contents: Str) -> Conflict? {
-  if previous is some(before) {
-    // The report counts from `previous`, so it wouldn't name the moves from anything else. If the
-    // file already has the new owners, the run is a repeat, and nothing moves.
-    live = assignment_file.try_decode(held) else return :not_previous
-    if live.owners != before.owners and live.owners != saved.owners { return :not_previous }
-    if not saved.keeps_steps_of(live) { return :loses_steps }
-  } else if saved.is_tracked() or held != contents.bytes {
-    // Forgetting --previous would otherwise reshuffle live traffic, and report that nothing moved.
-    live = assignment_file.try_decode(held) else return :already_exists
-    if not saved.keeps_steps_of(live) { return :loses_steps }
-    if not saved.is_tracked() or live.owners != saved.owners { return :already_exists }
-  }
-
-  none
-}
-
-// `existing` is what the --out file holds now.
-fn plan(
-  request: Request,
-  previous: State?,
-  existing: [u8]?,
-  overwrite: Bool,
-  track: Bool,
-) -> Change {
-  proved require requests.is_valid(request)
-  claim terminates
-
-  // The next run will read just what was allocated, and that's what the report describes.
-  claim if succeeds {
-    saved = requests.next_state(request, previous, track)
-    assignment_file.holds(result.contents, saved)
-      and result.summary == report.describe(previous?.owners, saved.owners)
-  }
-
-  // No bucket in --out changes owner unless the report is that of the real change.
-  claim if succeeds and not overwrite and existing is some(bytes) {
-    saved = requests.next_state(request, previous, track)
-    every live: State {
-      if assignment_file.holds(bytes, live) {
-        saved.owners == live.owners or result.summary == report.describe(live.owners, saved.owners)
-      }
-    }
-  }
-
-  // No step that --out records is lost or altered, unless --overwrite comes with --previous.
-  claim if succeeds and (not overwrite or previous is none) and existing is some(bytes) {
-    saved = requests.next_state(request, previous, track)
-    every live: State {
-      if bytes.utf8() is not none and assignment_file.holds(bytes, live) {
-        saved.keeps_steps_of(live)
-      }
-    }
-  }
-
-  // A first assignment never replaces a different file, even with --overwrite. With --track, a file
-  // is the same if it has the same owners and no other steps.
-  spec is_in_use = existing is some(bytes) and bytes.size > 0
-  claim if succeeds and previous is none and is_in_use and not track {
-    existing == result.contents.bytes
-  }
-
-  claim if previous is none and track and is_in_use and existing is some(bytes) {
-    if requests.is_possible(request, previous) {
-      saved = requests.next_state(request, previous, track)
-      succeeds
-        == (assignment_file.try_decode(bytes) is some(live)
-          and live.owners == saved.owners
-          and saved.keeps_steps_of(live))
-    }
-  }
-
-  // Without --overwrite, a change replaces the previous assignment or the new one if it keeps that
-  // file's steps, and no other file.
-  claim if previous is some(before) and not overwrite and is_in_use and existing is some(bytes) {
-    if requests.is_possible(request, previous) {
-      saved = requests.next_state(request, previous, track)
-      succeeds
-        == (assignment_file.try_decode(bytes) is some(live)
-          and (live.owners == before.owners or live.owners == saved.owners)
-          and saved.keeps_steps_of(live))
-    }
-  }
-
-  // Nothing else stops a possible request, and --out never hides that one is impossible.
-  claim if requests.is_possible(request, previous) {
-    if not is_in_use or (previous is not none and overwrite) { succeeds }
-  } else if request is :go_back(_) {
-    fails Failure { exit: :bad_input, .. }
-  } else {
-    fails Failure { exit: :impossible, .. }
-  }
-
-  saved = requests.next_state(request, previous, track)
-  contents = assignment_file.encode(saved)
-  prove every other: State {
-    if assignment_file.holds(contents, other) { other == saved }
-  } by {
-    assignment_file.holds_one_state(contents, other, saved)
-  }
-
-  if (previous is none or not overwrite)
-      and existing is some(held)
-      and not held.is_empty()
-      and find_conflict(held, previous, saved, contents) is some(conflict) {
-    fail Failure { exit: :bad_input, message: conflict.message }
-  }
-
-  summary = report.describe(previous?.owners, saved.owners)
-  Change { contents, summary, warning: warnings.find(request, saved) }
 }
 
 // Saves the new assignment, and returns the report. Any warning is given here, so that it doesn't
@@ -209,7 +86,7 @@ fn reassign(
       previous = decode_previous(text)
     }
 
-    change = plan(request, previous, existing, overwrite, track)
+    change = changes.plan(request, previous, existing, overwrite, track)
     summary = change.summary
     warning = change.warning
     change.contents.into_bytes()

@@ -7,6 +7,7 @@ import server/scenarios {
   CommandResult, check_all_or_nothing, check_concurrent, read_file, run_command, start_command,
 }
 import ./allocation { Weight }
+import ./report
 
 // The file that gives each version in turn a run of buckets.
 fn file_of(runs: [(Str, Size)]) -> Text {
