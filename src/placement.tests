@@ -1,9 +1,6 @@
 import random
-import ./history { History }
+import ./samples { Rollout, Version, differences, names_of, owners_of, record_steps }
 import ./steps
-
-// Each letter is the owner of one bucket.
-fn owners_of(letters: Str) -> List<Text> { letters.char_list().map(letter => "{letter}") }
 
 fn counts_of(owners: [Text]) -> Counts {
   var counts = Counts()
@@ -29,8 +26,6 @@ test "a version that is dropped gives up everything, and nothing else moves" {
 }
 
 test "the same counts move nothing" { expect rearranged("cabcab", "aabbcc") == "cabcab" }
-
-type Version = a | b | c | d
 
 test "only the buckets that a version has too many of move" (buckets: List<(Version, Version)>) {
   previous = buckets.map(bucket => "{bucket.0.name}")
@@ -104,7 +99,8 @@ test "going back two steps at once needn't restore every bucket" {
   expect tracked("aab", ["aac", "abc", "aac", "aab"]) == "aab"
 }
 
-// The ticket's words, with no sort and no running counts. `past` has the owners after each step.
+// README.md's "Returns come first", with no sort and no running counts. `past` has the owners after
+// each step.
 fn model_reassign(past: [List<Text>], wanted: [Text]) -> List<Text?> {
   previous = past[past.size - 1]
   var owners = copy previous
@@ -128,10 +124,6 @@ fn model_reassign(past: [List<Text>], wanted: [Text]) -> List<Text?> {
   model_owners(owners, wanted)
 }
 
-type Rollout = List<[Version; 7]> where it.size <= 12
-
-fn names_of(versions: [Version]) -> List<Text> { versions.map(version => "{version.name}") }
-
 // A step of `edits` is any change at all, as in a file that was written by hand.
 test "after any steps, every bucket goes where the model puts it, and can go straight back" (
   first: [Version; 7],
@@ -139,11 +131,7 @@ test "after any steps, every bucket goes where the model puts it, and can go str
   changes: Rollout,
 ) {
   var past = [names_of(first)] + edits.map(owners => names_of(owners))
-  var histories = steps.start(past[0])
-  for at in 1..past.size {
-    histories = steps.add_step(histories, past[at - 1], past[at])
-  }
-
+  var histories = record_steps(past)
   for change in changes {
     (before, wanted) = (past[past.size - 1], names_of(change).sorted())
     after = reassign(before, counts_of(wanted), steps.past_stays(histories))
@@ -155,19 +143,10 @@ test "after any steps, every bucket goes where the model puts it, and can go str
   }
 }
 
-fn histories_of(past: [List<Text>]) -> List<History> {
-  var histories = steps.start(past[0])
-  for at in 1..past.size {
-    histories = steps.add_step(histories, past[at - 1], past[at])
-  }
-
-  histories
-}
-
 // `rollout` has the owners after each step, and is taken back to its first.
 fn restored(rollout: [Str]) -> Text {
   past = rollout.map(letters => owners_of(letters))
-  restore(past[past.size - 1], past[0], steps.past_stays(histories_of(past))).join("")
+  restore(past[past.size - 1], past[0], steps.past_stays(record_steps(past))).join("")
 }
 
 test "a version gets the buckets of the step that's restored, and not its latest ones" {
@@ -191,10 +170,6 @@ test "the buckets that can't be restored go by their other returns, and then by 
   expect restored(["mmhg", "ssmm"]) == "ghmm"
 }
 
-fn differences(before: [Text], after: [Text]) -> Int {
-  List.filled_by(before.size, bucket => Int(before[bucket] != after[bucket])).sum()
-}
-
 fn spare(version: Text, owners: [Text], wanted: [Text]) -> Int {
   owners.count(name => name == version) - wanted.count(name => name == version)
 }
@@ -203,7 +178,7 @@ test "any step is restored as far as the fewest moves allow" (first: [Version; 7
   past = [names_of(first)] + edits.map(owners => names_of(owners))
   previous = past[past.size - 1]
   for earlier in past {
-    owners = restore(previous, earlier, steps.past_stays(histories_of(past)))
+    owners = restore(previous, earlier, steps.past_stays(record_steps(past)))
     fewest = Version.all.sum(version => max(spare(version.name, previous, earlier), 0))
     expect owners.sorted() == earlier.sorted() and differences(previous, owners) == fewest
     expect (owners == earlier) == (differences(previous, earlier) == fewest)
@@ -243,14 +218,14 @@ test "no assignment with the step's counts moves fewer, or as few and restores m
     })
 
     (earlier, previous) = (past[0], past[2])
-    owners = restore(previous, earlier, steps.past_stays(histories_of(past)))
+    owners = restore(previous, earlier, steps.past_stays(record_steps(past)))
     costs = arrangements(earlier)
       .map(other => (differences(previous, other), differences(earlier, other)))
     expect owners.sorted() == earlier.sorted()
     expect costs.min() == (differences(previous, owners), differences(earlier, owners))
 
     // The usual order of returns is only left for a better answer.
-    usual = restore_in_order(previous, earlier, steps.past_stays(histories_of(past)))
+    usual = restore_in_order(previous, earlier, steps.past_stays(record_steps(past)))
     expect owners == usual or differences(earlier, owners) < differences(earlier, usual)
   }
 }

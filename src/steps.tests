@@ -1,14 +1,4 @@
-// Each letter is the owner of one bucket.
-fn owners_of(letters: Str) -> List<Text> { letters.char_list().map(letter => "{letter}") }
-
-fn histories_of(rollout: [Str]) -> List<History> {
-  var histories = start(owners_of(rollout[0]))
-  for at in 1..rollout.size {
-    histories = add_step(histories, owners_of(rollout[at - 1]), owners_of(rollout[at]))
-  }
-
-  histories
-}
+import ./samples { histories_of, owners_of }
 
 fn cells_of(rollout: [Str]) -> Text {
   histories_of(rollout).map(entries => history.encode(entries)).join(",")
