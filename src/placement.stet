@@ -1,8 +1,6 @@
 // Decides which buckets each version gets, once the counts are known. A list of owners has the name
 // of one version for each bucket.
 
-import ./matching
-
 part proofs/placement
 
 // How many buckets each version is due.
@@ -21,17 +19,6 @@ pub spec fn has_counts(owners: [Text], counts: Counts) -> Bool {
   every version: Text { owners.count_of(version) == due(counts, version) }
 }
 
-pub spec fn same_counts(a: [Text], b: [Text]) -> Bool {
-  every version: Text { a.count_of(version) == b.count_of(version) }
-}
-
-// True if each bucket that has its `earlier` owner in `before` still has it in `after`.
-pub spec fn keeps_matches(before: [Text], earlier: [Text], after: [Text]) -> Bool {
-  before.size == earlier.size == after.size and every bucket, owner in earlier {
-    if before[bucket] == owner { after[bucket] == owner }
-  }
-}
-
 // The number of buckets that change owner.
 pub spec fn moves(before: [Text], after: [Text]) -> Int {
   range_list(0, before.size).count(bucket => before.get(bucket) != after.get(bucket))
@@ -41,16 +28,6 @@ pub spec fn moves(before: [Text], after: [Text]) -> Int {
 pub spec fn moves_fewest(before: [Text], after: [Text]) -> Bool {
   every other: List<Text> {
     if is_permutation(other, after) { moves(before, after) <= moves(before, other) }
-  }
-}
-
-// True if no other way to give each version as many buckets as it has in `after`, with as few
-// moves, would give more of them their `earlier` owners.
-pub spec fn restores_most(before: [Text], earlier: [Text], after: [Text]) -> Bool {
-  every other: List<Text> {
-    if is_permutation(other, after) and moves(before, other) <= moves(before, after) {
-      moves(earlier, after) <= moves(earlier, other)
-    }
   }
 }
 
@@ -124,14 +101,6 @@ pub spec fn cover_moves(stays: [Stay], earlier: [Text], previous: [Text]) -> Boo
   }
 }
 
-// True if each bucket whose owner has changed since `earlier` has a stay with its owner from then.
-pub spec fn offer_returns(stays: [Stay], earlier: [Text], previous: [Text]) -> Bool {
-  every bucket, owner in earlier {
-    previous.get(bucket) == owner
-      or any stay in stays { stay.bucket == bucket and stay.version == owner }
-  }
-}
-
 // Returns come first, in the order of `stays`, and `rearrange` makes any moves that are still
 // needed.
 pub fn reassign(previous: [Text], counts: Counts, stays: [Stay]) -> List<Text> {
@@ -151,219 +120,7 @@ pub fn reassign(previous: [Text], counts: Counts, stays: [Stay]) -> List<Text> {
   owners
 }
 
-// Gives each version as many buckets as it has in `earlier`, and as many of the same ones as it can
-// with no extra moves. Only a bucket whose owner differs from `earlier` can move. The returns keep
-// the order of `stays`, unless another choice restores more.
-pub fn restore(previous: [Text], earlier: [Text], stays: [Stay]) -> List<Text> {
-  proved require previous.size == earlier.size and are_within(stays, previous.size)
-  proved require offer_returns(stays, earlier, previous)
-  claim result.size == previous.size and same_counts(result, earlier)
-  claim is_one_way(previous, result) and moves_fewest(previous, result)
-  claim keeps_matches(previous, earlier, result)
-  claim restores_most(previous, earlier, result)
-
-  // It's exact whenever that takes no extra moves.
-  claim if moves_fewest(previous, earlier) { result == earlier }
-
-  usual = restore_in_order(previous, earlier, stays)
-  if usual == earlier { return usual }
-
-  returnable = returnable_buckets(previous, earlier)
-  best = matching.find(previous, earlier, returnable, surpluses(previous, earlier))
-  if is_best(previous, earlier, usual, returnable, best.group) { return usual }
-
-  chosen =
-    stays.filter(stay => best.buckets.has(stay.bucket) and stay.version == earlier[stay.bucket])
-  owners = restore_in_order(previous, earlier, chosen + stays)
-  if not is_best(previous, earlier, owners, returnable, best.group) {
-    panic("a maximum flow is as large as its minimum cut")
-  }
-
-  owners
-}
-
-// How many more buckets each version has than it had.
-fn surpluses(previous: [Text], earlier: [Text]) -> Map<Text, Int> {
-  proved require previous.size == earlier.size
-  claim every name: Text {
-    (result.get(name) else 0) == previous.count_of(name) - earlier.count_of(name)
-  }
-
-  var spare = Map<Text, Int>()
-  for bucket, owner in previous {
-    invariant every name: Text {
-      (spare.get(name) else 0)
-        == previous[..bucket].count_of(name) - earlier[..bucket].count_of(name)
-    }
-
-    spare.get_or_insert(owner, 0) += 1
-    spare.get_or_insert(earlier[bucket], 0) -= 1
-  }
-
-  spare
-}
-
-// True if `returnable` marks the buckets whose return is from a version that shrinks to one that
-// grows. Any other return would be an extra move.
-spec fn marks_returns(returnable: [Bool], previous: [Text], earlier: [Text]) -> Bool {
-  returnable.size == previous.size == earlier.size and every bucket, owner in previous {
-    returnable[bucket]
-      == (previous.count_of(owner) > earlier.count_of(owner)
-        and previous.count_of(earlier[bucket]) < earlier.count_of(earlier[bucket]))
-  }
-}
-
-fn returnable_buckets(previous: [Text], earlier: [Text]) -> List<Bool> {
-  proved require previous.size == earlier.size
-  claim marks_returns(result, previous, earlier)
-
-  spare = surpluses(previous, earlier)
-  List.filled_by(
-    previous.size,
-    bucket => (spare.get(previous[bucket]) else 0) > 0 and (spare.get(earlier[bucket]) else 0) < 0,
-  )
-}
-
-// True if `group` shows that `owners` can't be bettered. Each move restores one bucket at most. But
-// the group has to lose `lost` buckets to other versions, and only those in `leaving` can be
-// restored that way, so any more are moves that restore nothing.
-fn is_best(
-  previous: [Text],
-  earlier: [Text],
-  owners: [Text],
-  returnable: [Bool],
-  group: Set<Text>,
-) -> Bool {
-  proved require marks_returns(returnable, previous, earlier) and owners.size == previous.size
-  proved require same_counts(owners, earlier)
-  proved require is_one_way(previous, owners) and moves_fewest(previous, owners)
-  claim if result { restores_most(previous, earlier, owners) }
-
-  leaving = List.filled_by(
-    previous.size,
-    bucket => returnable[bucket] and group.has(previous[bucket]) and not group.has(earlier[bucket]),
-  )
-  lost = previous.count(name => group.has(name)) - owners.count(name => group.has(name))
-  restored = count_moves(earlier, previous) - count_moves(earlier, owners)
-  proof a_group_limits_returns(
-    previous,
-    earlier,
-    owners,
-    returnable,
-    leaving,
-    name => group.has(name),
-  )
-  restored == count_moves(previous, owners) - (lost - leaving.count(leaves => leaves))
-}
-
-pub fn count_moves(before: [Text], after: [Text]) -> Int {
-  proved require before.size == after.size
-  claim result == moves(before, after)
-
-  var moved = 0
-  for bucket, owner in before {
-    if owner != after[bucket] { moved += 1 }
-  }
-
-  moved
-}
-
-// The returns that restore a bucket come first, in the order of `stays`, and then it's as in
-// `reassign`.
-fn restore_in_order(previous: [Text], earlier: [Text], stays: [Stay]) -> List<Text> {
-  proved require previous.size == earlier.size and are_within(stays, previous.size)
-  claim result.size == previous.size and same_counts(result, earlier)
-  claim is_one_way(previous, result) and moves_fewest(previous, result)
-  claim keeps_matches(previous, earlier, result)
-  claim if moves_fewest(previous, earlier) and offer_returns(stays, earlier, previous) {
-    result == earlier
-  }
-
-  astray = stays.filter(stay => previous[stay.bucket] != earlier[stay.bucket])
-  restoring = astray.filter(stay => stay.version == earlier[stay.bucket])
-  spec first = restoring
-  ranked = restoring + astray
-  counts = counts_in(earlier)
-  owners = rearrange_astray(give_back(previous, counts, ranked), earlier)
-  proof returns_add_no_moves(previous, counts, ranked, owners)
-  proof only_stays_move(previous, counts, ranked)
-  prove if moves_fewest(previous, earlier) and offer_returns(stays, earlier, previous) {
-    after_returns(previous, counts, ranked) == earlier
-  } by {
-    fewest_moves_are_one_way(previous, earlier, owners)
-    prove ranked[..first.size] == first
-    prove are_undoing(first, earlier, previous) and cover_moves(first, earlier, previous)
-    returns_undo_a_change(earlier, previous, counts, ranked)
-  }
-
-  owners
-}
-
-// Rearranges just the buckets whose owners differ from `earlier`, so as to have its counts.
-fn rearrange_astray(previous: [Text], earlier: [Text]) -> List<Text> {
-  proved require previous.size == earlier.size
-  claim result.size == previous.size and same_counts(result, earlier)
-  claim is_one_way(previous, result) and keeps_matches(previous, earlier, result)
-
-  var buckets = List<Int>(), now = List<Text>(), then = List<Text>()
-  for bucket, owner in previous {
-    invariant buckets.size == now.size == then.size
-    invariant every at, listed in buckets {
-      0 <= listed < bucket and now[at] == previous[listed] and previous[listed] != earlier[listed]
-    }
-
-    invariant every high in 0..buckets.size {
-      every low in 0..high { buckets[low] < buckets[high] }
-    }
-
-    invariant every name: Text {
-      now.count_of(name) - then.count_of(name)
-        == previous[..bucket].count_of(name) - earlier[..bucket].count_of(name)
-    }
-
-    if owner == earlier[bucket] { continue }
-    buckets.push(bucket)
-    now.push(owner)
-    then.push(earlier[bucket])
-  }
-
-  arranged = rearrange(now, counts_in(then))
-  var owners = copy previous
-  for at, owner in arranged {
-    invariant every later in at..buckets.size { owners[buckets[later]] == now[later] }
-    invariant every name: Text {
-      owners.count_of(name) - previous.count_of(name)
-        == arranged[..at].count_of(name) - now[..at].count_of(name)
-    }
-
-    invariant every bucket, held in owners {
-      held == previous[bucket]
-        or (earlier.count_of(previous[bucket]) < previous.count_of(previous[bucket])
-          and earlier.count_of(held) > previous.count_of(held))
-    }
-
-    owners[buckets[at]] = owner
-  }
-
-  owners
-}
-
-// How many buckets each version has, in order of name.
-fn counts_in(owners: [Text]) -> Counts {
-  claim has_counts(owners, result) and result.values().sum() == owners.size
-
-  by_name = owners.sorted()
-  var counts = Counts()
-  for at, owner in by_name {
-    invariant has_counts(by_name[..at], counts) and counts.values().sum() == at
-
-    counts.get_or_insert(owner, 0) += 1
-  }
-
-  counts
-}
-
-fn give_back(previous: [Text], counts: Counts, stays: [Stay]) -> List<Text> {
+pub fn give_back(previous: [Text], counts: Counts, stays: [Stay]) -> List<Text> {
   proved require are_within(stays, previous.size)
   claim result == after_returns(previous, counts, stays)
 
@@ -389,11 +146,6 @@ fn give_back(previous: [Text], counts: Counts, stays: [Stay]) -> List<Text> {
   }
 
   owners
-}
-
-// How many more buckets a version holds than it's due.
-fn surplus(held: Map<Text, Int>, counts: Counts, version: Text) -> Int {
-  (held.get(version) else 0) - (counts.get(version) else 0)
 }
 
 // Gives each version one run of buckets, in the order of `counts`.
@@ -502,4 +254,36 @@ fn fill_gaps(kept: [Text?], arrivals: [Text]) -> List<Text> {
   }
 
   owners
+}
+
+// How many buckets each version has, in order of name.
+pub fn counts_in(owners: [Text]) -> Counts {
+  claim has_counts(owners, result) and result.values().sum() == owners.size
+
+  by_name = owners.sorted()
+  var counts = Counts()
+  for at, owner in by_name {
+    invariant has_counts(by_name[..at], counts) and counts.values().sum() == at
+
+    counts.get_or_insert(owner, 0) += 1
+  }
+
+  counts
+}
+
+// How many more buckets a version holds than it's due.
+fn surplus(held: Map<Text, Int>, counts: Counts, version: Text) -> Int {
+  (held.get(version) else 0) - (counts.get(version) else 0)
+}
+
+pub fn count_moves(before: [Text], after: [Text]) -> Int {
+  proved require before.size == after.size
+  claim result == moves(before, after)
+
+  var moved = 0
+  for bucket, owner in before {
+    if owner != after[bucket] { moved += 1 }
+  }
+
+  moved
 }

@@ -3,6 +3,7 @@
 import ./allocation { Assignment, Weight }
 import ./history { History }
 import ./placement { Stay }
+import ./restoration
 import ./steps
 import ./weights
 
@@ -125,14 +126,14 @@ pub fn go_back(step: Int, previous: State?) -> State {
   // that already has its owner from then stays.
   claim if succeeds and previous is some(before) and before.histories is some(histories) {
     then = steps.owners_at(histories, step)
-    placement.same_counts(result.owners, then)
+    restoration.same_counts(result.owners, then)
       and placement.moves_fewest(before.owners, result.owners)
-      and placement.keeps_matches(before.owners, then, result.owners)
+      and restoration.keeps_matches(before.owners, then, result.owners)
   }
 
   // As many get their owners from then as those counts and that few moves allow.
   claim if succeeds and previous is some(before) and before.histories is some(histories) {
-    placement.restores_most(before.owners, steps.owners_at(histories, step), result.owners)
+    restoration.restores_most(before.owners, steps.owners_at(histories, step), result.owners)
   }
 
   // They're the very same buckets, unless that would move more than the counts require.
@@ -153,7 +154,7 @@ pub fn go_back(step: Int, previous: State?) -> State {
   earlier = steps.owners_at(histories, step)
   stays = steps.past_stays(histories)
   proof steps.every_step_offers_returns(stays, histories, before.owners, step)
-  owners = placement.restore(before.owners, earlier, stays)
+  owners = restoration.restore(before.owners, earlier, stays)
   State.tracked(owners, steps.add_step(histories, before.owners, owners))
 }
 

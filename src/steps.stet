@@ -3,6 +3,7 @@
 
 import ./history { Entry, History }
 import ./placement { Stay }
+import ./restoration
 import ./weights
 
 part proofs/steps
