@@ -9,19 +9,20 @@ pub data Matching { buckets: Set<Int>, group: Set<Text> }
 const source = 0
 const sink = 1
 
-// `surpluses` has how many buckets each version gives up, which is negative if it gets some.
+// `surplus` says how many buckets a version gives up, which is negative if it gets some.
 pub fn find(
   previous: [Text],
   earlier: [Text],
   returnable: [Bool],
-  surpluses: Map<Text, Int>,
+  surplus: fn(Text) -> Int,
 ) -> Matching {
+  // Where several choices are best, the order of the nodes decides which one is found.
   var nodes = Map<Text, Int>(), edges = List<(Int, Int)>(), capacities = List<u32>()
-  for version, surplus in surpluses {
+  for version in versions_by_first_bucket(previous, earlier) {
     node = sink + 1 + nodes.size
     nodes[version] = node
-    edges.push(if surplus > 0 { (source, node) } else { (node, sink) })
-    capacities.push(u32(surplus.abs()))
+    edges.push(if surplus(version) > 0 { (source, node) } else { (node, sink) })
+    capacities.push(u32(surplus(version).abs()))
   }
 
   // After the versions' edges, there's one for each bucket.
@@ -38,4 +39,14 @@ pub fn find(
   }
 
   Matching { buckets, group: Set.of(nodes.keys().filter(name => flow.is_source_side[nodes[name]])) }
+}
+
+fn versions_by_first_bucket(previous: [Text], earlier: [Text]) -> Set<Text> {
+  var versions = Set<Text>()
+  for bucket, owner in previous {
+    versions.add(owner)
+    versions.add(earlier[bucket])
+  }
+
+  versions
 }

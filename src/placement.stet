@@ -120,20 +120,17 @@ pub fn reassign(previous: [Text], counts: Counts, stays: [Stay]) -> List<Text> {
   owners
 }
 
+// Makes each return that the counts allow, in the order of `stays`. A stay that's listed a second
+// time does nothing: either its bucket has moved, or what stopped it still does, since returns only
+// take a version toward its count.
 pub fn give_back(previous: [Text], counts: Counts, stays: [Stay]) -> List<Text> {
   proved require are_within(stays, previous.size)
   claim result == after_returns(previous, counts, stays)
 
-  var owners = copy previous, held = Map<Text, Int>()
-  for bucket, owner in previous {
-    invariant every name: Text { (held.get(name) else 0) == previous[..bucket].count_of(name) }
-
-    held.increment(owner)
-  }
-
+  var owners = copy previous, held = counts_in(previous)
   for at, stay in stays {
     invariant owners == after_returns(previous, counts, stays[..at])
-    invariant every name: Text { (held.get(name) else 0) == owners.count_of(name) }
+    invariant has_counts(owners, held)
 
     owner = previous[stay.bucket]
     if owners[stay.bucket] == owner
@@ -141,7 +138,7 @@ pub fn give_back(previous: [Text], counts: Counts, stays: [Stay]) -> List<Text> 
         and surplus(held, counts, stay.version) < 0 {
       owners[stay.bucket] = stay.version
       held[owner] -= 1
-      held.increment(stay.version)
+      held.get_or_insert(stay.version, 0) += 1
     }
   }
 
@@ -256,14 +253,13 @@ fn fill_gaps(kept: [Text?], arrivals: [Text]) -> List<Text> {
   owners
 }
 
-// How many buckets each version has, in order of name.
+// How many buckets each version has, in the order that the versions first appear.
 pub fn counts_in(owners: [Text]) -> Counts {
   claim has_counts(owners, result) and result.values().sum() == owners.size
 
-  by_name = owners.sorted()
   var counts = Counts()
-  for at, owner in by_name {
-    invariant has_counts(by_name[..at], counts) and counts.values().sum() == at
+  for at, owner in owners {
+    invariant has_counts(owners[..at], counts) and counts.values().sum() == at
 
     counts.get_or_insert(owner, 0) += 1
   }
@@ -271,8 +267,8 @@ pub fn counts_in(owners: [Text]) -> Counts {
   counts
 }
 
-// How many more buckets a version holds than it's due.
-fn surplus(held: Map<Text, Int>, counts: Counts, version: Text) -> Int {
+// How many more buckets a version holds than it's due, which is negative if it has too few.
+pub fn surplus(held: Counts, counts: Counts, version: Text) -> Int {
   (held.get(version) else 0) - (counts.get(version) else 0)
 }
 

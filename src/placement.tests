@@ -1,18 +1,12 @@
 import ./samples { Rollout, Version, names_of, owners_of, record_steps }
 import ./steps
 
-fn counts_of(owners: [Text]) -> Counts {
-  var counts = Counts()
-  for owner in owners { counts.get_or_insert(owner, 0) += 1 }
-  counts
-}
-
 fn rearranged(previous: Str, wanted: Str) -> Text {
-  rearrange(owners_of(previous), counts_of(owners_of(wanted))).join("")
+  rearrange(owners_of(previous), counts_in(owners_of(wanted))).join("")
 }
 
 test "a first layout gives each version one run" {
-  expect lay_out(counts_of(owners_of("abacab"))).join("") == "aaabbc"
+  expect lay_out(counts_in(owners_of("abacab"))).join("") == "aaabbc"
 }
 
 test "a version that shrinks gives up its highest buckets" {
@@ -29,7 +23,7 @@ test "the same counts move nothing" { expect rearranged("cabcab", "aabbcc") == "
 test "only the buckets that a version has too many of move" (buckets: List<(Version, Version)>) {
   previous = buckets.map(bucket => "{bucket.0.name}")
   wanted = buckets.map(bucket => "{bucket.1.name}")
-  owners = rearrange(previous, counts_of(wanted))
+  owners = rearrange(previous, counts_in(wanted))
   expect owners.sorted() == wanted.sorted()
 
   var moved = 0
@@ -67,7 +61,7 @@ fn model_owners(previous: [Text], wanted: [Text]) -> List<Text?> {
 test "every bucket goes where the model puts it" (buckets: List<(Version, Version)>) {
   previous = buckets.map(bucket => "{bucket.0.name}")
   wanted = buckets.map(bucket => "{bucket.1.name}").sorted()
-  expect rearrange(previous, counts_of(wanted)).map(owner => some(owner))
+  expect rearrange(previous, counts_in(wanted)).map(owner => some(owner))
     == model_owners(previous, wanted)
 }
 
@@ -75,7 +69,7 @@ test "every bucket goes where the model puts it" (buckets: List<(Version, Versio
 fn tracked(first: Str, changes: [Str]) -> Text {
   var owners = owners_of(first), histories = steps.start(owners)
   for wanted in changes {
-    after = reassign(owners, counts_of(owners_of(wanted)), steps.past_stays(histories))
+    after = reassign(owners, counts_in(owners_of(wanted)), steps.past_stays(histories))
     histories = steps.add_step(histories, owners, after)
     owners = after
   }
@@ -133,11 +127,11 @@ test "after any steps, every bucket goes where the model puts it, and can go str
   var histories = record_steps(past)
   for change in changes {
     (before, wanted) = (past[past.size - 1], names_of(change).sorted())
-    after = reassign(before, counts_of(wanted), steps.past_stays(histories))
+    after = reassign(before, counts_in(wanted), steps.past_stays(histories))
     expect after.map(owner => some(owner)) == model_reassign(past, wanted)
 
     histories = steps.add_step(histories, before, after)
-    expect reassign(after, counts_of(before.sorted()), steps.past_stays(histories)) == before
+    expect reassign(after, counts_in(before.sorted()), steps.past_stays(histories)) == before
     past.push(after)
   }
 }

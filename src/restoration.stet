@@ -4,7 +4,7 @@
 import ./matching
 import ./placement {
   Counts, Stay, after_returns, are_undoing, are_within, count_moves, counts_in, cover_moves,
-  is_one_way, moves, moves_fewest,
+  has_counts, is_one_way, moves, moves_fewest, surplus,
 }
 
 part proofs/restoration
@@ -52,42 +52,25 @@ pub fn restore(previous: [Text], earlier: [Text], stays: [Stay]) -> List<Text> {
   // It's exact whenever that takes no extra moves.
   claim if moves_fewest(previous, earlier) { result == earlier }
 
-  usual = restore_in_order(previous, earlier, stays)
+  counts = counts_in(earlier)
+  usual = restore_in_order(previous, earlier, counts, stays)
   if usual == earlier { return usual }
 
-  returnable = returnable_buckets(previous, earlier)
-  best = matching.find(previous, earlier, returnable, surpluses(previous, earlier))
+  held = counts_in(previous)
+  returnable = returnable_buckets(previous, earlier, held, counts)
+  best = matching.find(previous, earlier, returnable, version => surplus(held, counts, version))
   if is_best(previous, earlier, usual, returnable, best.group) { return usual }
 
+  // The chosen stays come up again in `stays`, which is harmless, as `placement.give_back`
+  // explains.
   chosen =
     stays.filter(stay => best.buckets.has(stay.bucket) and stay.version == earlier[stay.bucket])
-  owners = restore_in_order(previous, earlier, chosen + stays)
+  owners = restore_in_order(previous, earlier, counts, chosen + stays)
   if not is_best(previous, earlier, owners, returnable, best.group) {
     panic("a maximum flow is as large as its minimum cut")
   }
 
   owners
-}
-
-// How many more buckets each version has than it had.
-fn surpluses(previous: [Text], earlier: [Text]) -> Map<Text, Int> {
-  proved require previous.size == earlier.size
-  claim every name: Text {
-    (result.get(name) else 0) == previous.count_of(name) - earlier.count_of(name)
-  }
-
-  var spare = Map<Text, Int>()
-  for bucket, owner in previous {
-    invariant every name: Text {
-      (spare.get(name) else 0)
-        == previous[..bucket].count_of(name) - earlier[..bucket].count_of(name)
-    }
-
-    spare.get_or_insert(owner, 0) += 1
-    spare.get_or_insert(earlier[bucket], 0) -= 1
-  }
-
-  spare
 }
 
 // True if `returnable` marks the buckets whose return is from a version that shrinks to one that
@@ -100,15 +83,19 @@ spec fn marks_returns(returnable: [Bool], previous: [Text], earlier: [Text]) -> 
   }
 }
 
-fn returnable_buckets(previous: [Text], earlier: [Text]) -> List<Bool> {
+fn returnable_buckets(
+  previous: [Text],
+  earlier: [Text],
+  held: Counts,
+  counts: Counts,
+) -> List<Bool> {
   proved require previous.size == earlier.size
+  proved require has_counts(previous, held) and has_counts(earlier, counts)
   claim marks_returns(result, previous, earlier)
 
-  spare = surpluses(previous, earlier)
-  List.filled_by(
-    previous.size,
-    bucket => (spare.get(previous[bucket]) else 0) > 0 and (spare.get(earlier[bucket]) else 0) < 0,
-  )
+  List.filled_by(previous.size, bucket => {
+    surplus(held, counts, previous[bucket]) > 0 and surplus(held, counts, earlier[bucket]) < 0
+  })
 }
 
 // True if `group` shows that `owners` can't be bettered. Each move restores one bucket at most. But
@@ -145,8 +132,14 @@ fn is_best(
 
 // The returns that restore a bucket come first, in the order of `stays`, and then it's as in
 // `placement.reassign`.
-fn restore_in_order(previous: [Text], earlier: [Text], stays: [Stay]) -> List<Text> {
+fn restore_in_order(
+  previous: [Text],
+  earlier: [Text],
+  counts: Counts,
+  stays: [Stay],
+) -> List<Text> {
   proved require previous.size == earlier.size and are_within(stays, previous.size)
+  proved require has_counts(earlier, counts)
   claim result.size == previous.size and same_counts(result, earlier)
   claim is_one_way(previous, result) and moves_fewest(previous, result)
   claim keeps_matches(previous, earlier, result)
@@ -157,8 +150,9 @@ fn restore_in_order(previous: [Text], earlier: [Text], stays: [Stay]) -> List<Te
   astray = stays.filter(stay => previous[stay.bucket] != earlier[stay.bucket])
   restoring = astray.filter(stay => stay.version == earlier[stay.bucket])
   spec first = restoring
+
+  // The restoring stays come up again in `astray`, and do nothing the second time.
   ranked = restoring + astray
-  counts = counts_in(earlier)
   owners = rearrange_astray(placement.give_back(previous, counts, ranked), earlier)
   proof placement.returns_add_no_moves(previous, counts, ranked, owners)
   proof only_stays_move(previous, counts, ranked)
@@ -202,7 +196,8 @@ fn rearrange_astray(previous: [Text], earlier: [Text]) -> List<Text> {
     then.push(earlier[bucket])
   }
 
-  arranged = placement.rearrange(now, counts_in(then))
+  // Sorting makes the versions that grow take their buckets in order of name.
+  arranged = placement.rearrange(now, counts_in(then.sorted()))
   var owners = copy previous
   for at, owner in arranged {
     invariant every later in at..buckets.size { owners[buckets[later]] == now[later] }

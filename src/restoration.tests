@@ -29,7 +29,7 @@ test "the buckets that can't be restored go by their other returns, and then by 
   expect restored(["mmhg", "ssmm"]) == "ghmm"
 }
 
-fn spare(version: Text, owners: [Text], wanted: [Text]) -> Int {
+fn model_surplus(version: Text, owners: [Text], wanted: [Text]) -> Int {
   owners.count(name => name == version) - wanted.count(name => name == version)
 }
 
@@ -38,7 +38,7 @@ test "any step is restored as far as the fewest moves allow" (first: [Version; 7
   previous = past[past.size - 1]
   for earlier in past {
     owners = restore(previous, earlier, steps.past_stays(record_steps(past)))
-    fewest = Version.all.sum(version => max(spare(version.name, previous, earlier), 0))
+    fewest = Version.all.sum(version => max(model_surplus(version.name, previous, earlier), 0))
     expect owners.sorted() == earlier.sorted() and differences(previous, owners) == fewest
     expect (owners == earlier) == (differences(previous, earlier) == fewest)
 
@@ -48,8 +48,8 @@ test "any step is restored as far as the fewest moves allow" (first: [Version; 7
     for bucket, owner in owners {
       if owner == earlier[bucket] { continue }
       expect previous[bucket] != earlier[bucket]
-      expect spare(previous[bucket], returned, earlier) <= 0
-        or spare(earlier[bucket], returned, earlier) >= 0
+      expect model_surplus(previous[bucket], returned, earlier) <= 0
+        or model_surplus(earlier[bucket], returned, earlier) >= 0
     }
   }
 }
@@ -84,7 +84,8 @@ test "no assignment with the step's counts moves fewer, or as few and restores m
     expect costs.min() == (differences(previous, owners), differences(earlier, owners))
 
     // The usual order of returns is only left for a better answer.
-    usual = restore_in_order(previous, earlier, steps.past_stays(record_steps(past)))
+    usual =
+      restore_in_order(previous, earlier, counts_in(earlier), steps.past_stays(record_steps(past)))
     expect owners == usual or differences(earlier, owners) < differences(earlier, usual)
   }
 }
