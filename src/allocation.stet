@@ -55,11 +55,11 @@ pub fn allocate(weights: [Weight], previous: Assignment?, stays: [Stay] = []) ->
 
   // Given the weights from before the latest change, the buckets all go back.
   claim if succeeds and previous is some(owners) {
-    every earlier: Assignment {
-      if placement.has_counts(earlier, count_buckets(live_versions(weights)))
-          and placement.is_one_way(earlier, owners)
-          and placement.starts_by_undoing(stays, earlier, owners) {
-        result == earlier
+    every target: Assignment {
+      if placement.has_counts(target, count_buckets(live_versions(weights)))
+          and placement.is_one_way(target, owners)
+          and placement.starts_by_undoing(stays, target, owners) {
+        result == target
       }
     }
   }
@@ -81,16 +81,16 @@ pub fn allocate(weights: [Weight], previous: Assignment?, stays: [Stay] = []) ->
     placement.lay_out(counts)
   }
 
-  prove every earlier: Assignment {
+  prove every target: Assignment {
     if previous is some(before)
-        and placement.has_counts(earlier, counts)
-        and placement.is_one_way(earlier, before)
-        and placement.starts_by_undoing(stays, earlier, before) {
-      owners == earlier
+        and placement.has_counts(target, counts)
+        and placement.is_one_way(target, before)
+        and placement.starts_by_undoing(stays, target, before) {
+      owners == target
     }
   } by {
     if previous is some(before) {
-      placement.returns_undo_a_change(earlier, before, counts, stays)
+      placement.returns_undo_a_change(target, before, counts, stays)
     }
   }
 
@@ -124,7 +124,7 @@ fn live_versions(weights: [Weight]) -> List<Weight> {
   for at, weight in weights {
     invariant names_differ(weights[..at])
     invariant every name: Text {
-      seen.has(name) == any earlier in weights[..at] { earlier.version == name }
+      seen.has(name) == any done in weights[..at] { done.version == name }
     }
 
     if seen.has(weight.version) { fail Refusal.listed_twice(weight.version) }
@@ -157,7 +157,7 @@ fn count_buckets(live: [Weight]) -> Counts {
   sizes = shares.apportion(live.map(weight => weight.amount), bucket_count)
   var counts = Counts()
   for at, weight in live {
-    invariant counts.keys() == live[..at].map(earlier => earlier.version)
+    invariant counts.keys() == live[..at].map(done => done.version)
       and counts.values() == sizes[..at]
 
     counts[weight.version] = sizes[at]

@@ -81,22 +81,22 @@ pub spec fn after_returns(previous: [Text], counts: Counts, stays: [Stay]) -> [T
   }
 }
 
-// True if the first stays are those of the buckets that moved from `earlier` to `previous`.
-pub spec fn starts_by_undoing(stays: [Stay], earlier: [Text], previous: [Text]) -> Bool {
+// `target` has the owners from before a change, and `previous` those after it. True if the first
+// stays are those of the buckets that it moved.
+pub spec fn starts_by_undoing(stays: [Stay], target: [Text], previous: [Text]) -> Bool {
   any count in 0..=stays.size {
-    are_undoing(stays[..count], earlier, previous)
-      and cover_moves(stays[..count], earlier, previous)
+    are_undoing(stays[..count], target, previous) and cover_moves(stays[..count], target, previous)
   }
 }
 
-pub spec fn are_undoing(stays: [Stay], earlier: [Text], previous: [Text]) -> Bool {
+pub spec fn are_undoing(stays: [Stay], target: [Text], previous: [Text]) -> Bool {
   every stay in stays {
-    earlier.get(stay.bucket) == stay.version and previous.get(stay.bucket) != stay.version
+    target.get(stay.bucket) == stay.version and previous.get(stay.bucket) != stay.version
   }
 }
 
-pub spec fn cover_moves(stays: [Stay], earlier: [Text], previous: [Text]) -> Bool {
-  every bucket, owner in earlier {
+pub spec fn cover_moves(stays: [Stay], target: [Text], previous: [Text]) -> Bool {
+  every bucket, owner in target {
     previous.get(bucket) == owner or any stay in stays { stay.bucket == bucket }
   }
 }

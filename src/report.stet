@@ -13,13 +13,13 @@ data Move { first: Int, last: Int, from: Text, to: Text }
 
 pub fn describe(previous: Assignment?, owners: Assignment) -> Text {
   // The report is the table, the real number of moves and a line for each range, and nothing else.
-  claim if previous is some(earlier) {
+  claim if previous is some(before) {
     result
-      == count_table(["before", "after"], [earlier, owners])
+      == count_table(["before", "after"], [before, owners])
         + "\n"
-        + signed_decimal(placement.moves(earlier, owners))
+        + signed_decimal(placement.moves(before, owners))
         + " of 10000 buckets moved.\n"
-        + find_moves(earlier, owners).flat_map(move => line_for(move))
+        + find_moves(before, owners).flat_map(move => line_for(move))
   } else {
     result
       == count_table(["buckets"], [owners]) + "\nThis is a first assignment, so nothing moved.\n"

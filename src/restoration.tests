@@ -36,20 +36,20 @@ fn model_surplus(version: Text, owners: [Text], wanted: [Text]) -> Int {
 test "any step is restored as far as the fewest moves allow" (first: [Version; 7], edits: Rollout) {
   past = [names_of(first)] + edits.map(owners => names_of(owners))
   previous = past[past.size - 1]
-  for earlier in past {
-    owners = restore(previous, earlier, steps.past_stays(record_steps(past)))
-    fewest = Version.all.sum(version => max(model_surplus(version.name, previous, earlier), 0))
-    expect owners.sorted() == earlier.sorted() and differences(previous, owners) == fewest
-    expect (owners == earlier) == (differences(previous, earlier) == fewest)
+  for target in past {
+    owners = restore(previous, target, steps.past_stays(record_steps(past)))
+    fewest = Version.all.sum(version => max(model_surplus(version.name, previous, target), 0))
+    expect owners.sorted() == target.sorted() and differences(previous, owners) == fewest
+    expect (owners == target) == (differences(previous, target) == fewest)
 
     // With the other returns undone, none of the buckets that are still astray could go back.
     returned =
-      List.filled_by(7, at => if owners[at] == earlier[at] { owners[at] } else { previous[at] })
+      List.filled_by(7, at => if owners[at] == target[at] { owners[at] } else { previous[at] })
     for bucket, owner in owners {
-      if owner == earlier[bucket] { continue }
-      expect previous[bucket] != earlier[bucket]
-      expect model_surplus(previous[bucket], returned, earlier) <= 0
-        or model_surplus(earlier[bucket], returned, earlier) >= 0
+      if owner == target[bucket] { continue }
+      expect previous[bucket] != target[bucket]
+      expect model_surplus(previous[bucket], returned, target) <= 0
+        or model_surplus(target[bucket], returned, target) >= 0
     }
   }
 }
@@ -76,17 +76,17 @@ test "no assignment with the step's counts moves fewer, or as few and restores m
       List.filled_by(6, _ => names[rng.below(names.size)])
     })
 
-    (earlier, previous) = (past[0], past[2])
-    owners = restore(previous, earlier, steps.past_stays(record_steps(past)))
-    costs = arrangements(earlier)
-      .map(other => (differences(previous, other), differences(earlier, other)))
-    expect owners.sorted() == earlier.sorted()
-    expect costs.min() == (differences(previous, owners), differences(earlier, owners))
+    (target, previous) = (past[0], past[2])
+    owners = restore(previous, target, steps.past_stays(record_steps(past)))
+    costs =
+      arrangements(target).map(other => (differences(previous, other), differences(target, other)))
+    expect owners.sorted() == target.sorted()
+    expect costs.min() == (differences(previous, owners), differences(target, owners))
 
     // The usual order of returns is only left for a better answer.
     usual =
-      restore_in_order(previous, earlier, counts_in(earlier), steps.past_stays(record_steps(past)))
-    expect owners == usual or differences(earlier, owners) < differences(earlier, usual)
+      restore_in_order(previous, target, counts_in(target), steps.past_stays(record_steps(past)))
+    expect owners == usual or differences(target, owners) < differences(target, usual)
   }
 }
 

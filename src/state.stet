@@ -118,28 +118,23 @@ pub spec fn has_step(previous: State?, step: Int) -> Bool {
     and 1 <= step <= steps.last_step(histories)
 }
 
+// True if `after` is as near to `target` as the fewest moves from `before` allow.
+spec fn is_restored(before: [Text], target: [Text], after: [Text]) -> Bool {
+  // Every version has as many buckets as in `target`, and no more move than that requires.
+  restoration.same_counts(after, target)
+    and placement.moves_fewest(before, after)
+    // A bucket that already has its target owner stays, and as many others as possible get theirs.
+    and restoration.keeps_matches(before, target, after)
+    and restoration.restores_most(before, target, after)
+    // They're the very same buckets, unless that would move more than the counts require.
+    and (after == target) == placement.moves_fewest(before, target)
+}
+
 // The state after going back to `step`.
 pub fn go_back(step: Int, previous: State?) -> State {
   claim succeeds == has_step(previous, step)
-
-  // Every version has as many buckets as it had then, and no more move than that requires. A bucket
-  // that already has its owner from then stays.
   claim if succeeds and previous is some(before) and before.histories is some(histories) {
-    then = steps.owners_at(histories, step)
-    restoration.same_counts(result.owners, then)
-      and placement.moves_fewest(before.owners, result.owners)
-      and restoration.keeps_matches(before.owners, then, result.owners)
-  }
-
-  // As many get their owners from then as those counts and that few moves allow.
-  claim if succeeds and previous is some(before) and before.histories is some(histories) {
-    restoration.restores_most(before.owners, steps.owners_at(histories, step), result.owners)
-  }
-
-  // They're the very same buckets, unless that would move more than the counts require.
-  claim if succeeds and previous is some(before) and before.histories is some(histories) {
-    then = steps.owners_at(histories, step)
-    (result.owners == then) == placement.moves_fewest(before.owners, then)
+    is_restored(before.owners, steps.owners_at(histories, step), result.owners)
   }
 
   claim if succeeds and previous is some(before) {
@@ -151,10 +146,10 @@ pub fn go_back(step: Int, previous: State?) -> State {
   last = steps.last_step(histories)
   if step < 1 or step > last { fail NoSuchStep.out_of_range(last) }
 
-  earlier = steps.owners_at(histories, step)
+  target = steps.owners_at(histories, step)
   stays = steps.past_stays(histories)
   proof steps.every_step_offers_returns(stays, histories, before.owners, step)
-  owners = restoration.restore(before.owners, earlier, stays)
+  owners = restoration.restore(before.owners, target, stays)
   State.tracked(owners, steps.add_step(histories, before.owners, owners))
 }
 

@@ -230,7 +230,7 @@ pub proof fn a_kept_step_keeps_its_owners(later: List<History>, earlier: List<Hi
     and are_rising(earlier)
     and extends(later, earlier)
     and step <= last_step(earlier)
-  claim if owners_at(later, step) returns now and owners_at(earlier, step) returns then {
-    now == then
+  claim if owners_at(later, step) returns kept and owners_at(earlier, step) returns original {
+    kept == original
   }
 }

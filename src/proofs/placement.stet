@@ -83,49 +83,45 @@ pub proof fn returns_add_no_moves(previous: [Text], counts: Counts, stays: [Stay
 
 // Given the counts from before a change, its stays undo all of it.
 pub proof fn returns_undo_a_change(
-  earlier: [Text],
+  target: [Text],
   previous: [Text],
   counts: Counts,
   stays: [Stay],
 ) {
-  require has_counts(earlier, counts) and is_one_way(earlier, previous)
-  require starts_by_undoing(stays, earlier, previous)
-  claim after_returns(previous, counts, stays) == earlier
+  require has_counts(target, counts) and is_one_way(target, previous)
+  require starts_by_undoing(stays, target, previous)
+  claim after_returns(previous, counts, stays) == target
 
   // The first `count` stays restore the counts, so no later one moves anything.
   prove every count in 0..=stays.size {
-    if are_undoing(stays[..count], earlier, previous)
-        and cover_moves(stays[..count], earlier, previous) {
-      after_returns(previous, counts, stays) == earlier
+    if are_undoing(stays[..count], target, previous)
+        and cover_moves(stays[..count], target, previous) {
+      after_returns(previous, counts, stays) == target
     }
   } by {
-    each_return_is_made(earlier, previous, counts, stays[..count])
+    each_return_is_made(target, previous, counts, stays[..count])
   }
 }
 
-proof fn each_return_is_made(earlier: [Text], previous: [Text], counts: Counts, stays: [Stay]) {
-  require has_counts(earlier, counts)
-    and is_one_way(earlier, previous)
-    and are_undoing(stays, earlier, previous)
+proof fn each_return_is_made(target: [Text], previous: [Text], counts: Counts, stays: [Stay]) {
+  require has_counts(target, counts)
+    and is_one_way(target, previous)
+    and are_undoing(stays, target, previous)
   claim every bucket, owner in after_returns(previous, counts, stays) {
     owner
-      == if any stay in stays { stay.bucket == bucket } {
-        earlier[bucket]
-      } else {
-        previous[bucket]
-      }
+      == if any stay in stays { stay.bucket == bucket } { target[bucket] } else { previous[bucket] }
   }
 
   if stays.last() is some(last) {
     done = stays[..stays.size - 1]
-    each_return_is_made(earlier, previous, counts, done)
+    each_return_is_made(target, previous, counts, done)
     owners = after_returns(previous, counts, done)
     at = last.bucket
     if owners[at] == previous[at] {
-      // The owner has all of its earlier buckets and this one, and the stay's version lacks this
+      // The owner has all of its target buckets and this one, and the stay's version lacks this
       // one.
-      has_more(owners, earlier, previous[at], at)
-      has_more(earlier, owners, earlier[at], at)
+      has_more(owners, target, previous[at], at)
+      has_more(target, owners, target[at], at)
     }
   }
 }

@@ -29,56 +29,56 @@ proof fn fewest_moves_are_one_way(before: [Text], after: [Text], other: List<Tex
 // Whatever the group, it limits how many buckets any assignment with as few moves can restore.
 proof fn a_group_limits_returns(
   previous: [Text],
-  earlier: [Text],
+  target: [Text],
   owners: [Text],
   returnable: [Bool],
   leaving: [Bool],
   in_group: fn(Text) -> Bool,
 ) {
-  require marks_returns(returnable, previous, earlier) and same_counts(owners, earlier)
+  require marks_returns(returnable, previous, target) and same_counts(owners, target)
   require is_one_way(previous, owners) and moves_fewest(previous, owners)
   require leaving.size == previous.size and every bucket, owner in previous {
-    leaving[bucket] == (returnable[bucket] and in_group(owner) and not in_group(earlier[bucket]))
+    leaving[bucket] == (returnable[bucket] and in_group(owner) and not in_group(target[bucket]))
   }
 
   spec wasted = previous.count(in_group) - owners.count(in_group) - leaving.count(leaves => leaves)
-  claim if moves(earlier, previous) - moves(earlier, owners) == moves(previous, owners) - wasted {
-    restores_most(previous, earlier, owners)
+  claim if moves(target, previous) - moves(target, owners) == moves(previous, owners) - wasted {
+    restores_most(previous, target, owners)
   }
 
   prove every other: List<Text> {
     if is_permutation(other, owners) and moves(previous, other) <= moves(previous, owners) {
-      moves(earlier, previous) - moves(earlier, other) <= moves(previous, owners) - wasted
+      moves(target, previous) - moves(target, other) <= moves(previous, owners) - wasted
     }
   } by {
     // With that few moves, only returnable buckets can be restored.
     fewest_moves_are_one_way(previous, other, owners)
-    each_move_restores_one_at_most(previous, earlier, other, leaving, in_group)
+    each_move_restores_one_at_most(previous, target, other, leaving, in_group)
   }
 }
 
 proof fn each_move_restores_one_at_most(
   previous: [Text],
-  earlier: [Text],
+  target: [Text],
   after: [Text],
   leaving: [Bool],
   in_group: fn(Text) -> Bool,
 ) {
-  require previous.size == earlier.size == after.size == leaving.size
+  require previous.size == target.size == after.size == leaving.size
   require every at, owner in after {
-    if owner == earlier[at] and in_group(previous[at]) and not in_group(owner) { leaving[at] }
+    if owner == target[at] and in_group(previous[at]) and not in_group(owner) { leaving[at] }
   }
 
-  claim moves(earlier, previous) - moves(earlier, after)
+  claim moves(target, previous) - moves(target, after)
     <= moves(previous, after)
       - (previous.count(in_group) - after.count(in_group) - leaving.count(leaves => leaves))
 
   if after.size > 0 {
     last = after.size - 1
-    moves_up_to_last(earlier, previous)
+    moves_up_to_last(target, previous)
     each_move_restores_one_at_most(
       previous[..last],
-      earlier[..last],
+      target[..last],
       after[..last],
       leaving[..last],
       in_group,

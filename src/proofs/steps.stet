@@ -59,7 +59,7 @@ pub proof fn every_step_offers_returns(
   step: Int,
 ) {
   require lead_to(histories, owners) and are_past_stays(stays, histories)
-  claim if owners_at(histories, step) returns then {
-    restoration.offer_returns(stays, then, owners)
+  claim if owners_at(histories, step) returns target {
+    restoration.offer_returns(stays, target, owners)
   }
 }
