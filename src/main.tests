@@ -8,6 +8,7 @@ import server/scenarios {
 }
 import ./allocation { Weight }
 import ./report
+import ./samples { Version, differences }
 
 // The file that gives each version in turn a run of buckets.
 fn file_of(runs: [(Str, Size)]) -> Text {
@@ -118,17 +119,8 @@ test "anything else in --out is only replaced with --overwrite and --previous" w
   with_tool(() => {
     for contents in other_files() {
       scenarios.write_file("out", contents)
-      expect_refusal(
-        "-p live -o out canary=25 stable=75",
-        2,
-        "--out doesn't hold the previous assignment: name what is live in --previous, "
-          + "or add --overwrite to replace it anyway",
-      )
-      expect_refusal(
-        "--overwrite -o out a=1",
-        2,
-        "the --out file already exists: name it in --previous too, or remove it to start again",
-      )
+      expect_refusal("-p live -o out canary=25 stable=75", 2, not_previous)
+      expect_refusal("--overwrite -o out a=1", 2, already_exists)
       expect_refusal(
         "-p live -o out a=1 a=2",
         1,
@@ -141,38 +133,42 @@ test "anything else in --out is only replaced with --overwrite and --previous" w
   })
 }
 
-type Version = a | b | c | d
-
 // Weights in thousandths. A version that has none is left off the command line.
-type Step = [u32?; 4]
-type Rollout = List<Step> where it.size <= 3
+type Weights = [u32?; 4]
+type Changes = List<Weights> where it.size <= 3
 
-fn saved_owners(path: Str) -> List<Text> {
+// The lines after the header.
+fn rows_in(path: Str) -> List<Text> {
   text = read_file(path) else panic("the file is missing")
-  text.lines()[1..].map(line => "{line.cut(',').1 else ""}")
+  text.lines()[1..].map(row => "{row}")
 }
 
-test "each step of a rollout saves and prints what its weights call for" (steps: Rollout)
+// The file may be plain or tracked, but has no name that needs quotes.
+fn owners_in(path: Str) -> List<Text> {
+  rows_in(path).map(row => "{row.split(',').get(1) else panic("a row has a version")}")
+}
+
+test "each step of a rollout saves and prints what its weights call for" (changes: Changes)
     with scenarios {
   set_time_limit(120s)
   with_tool(() => {
-    for step in steps {
+    for weights in changes {
       var command = "-p live -o live", wanted = List<Weight>()
       for version in reverse Version.all {
-        weight = step[Int(version)] else continue
+        weight = weights[Int(version)] else continue
         decimals = "{weight / 1000}.{(Int(weight) % 1000).zero_pad(3)}"
         command.add(" {version.name}={decimals.without_trailing_zeros()}")
         wanted.push(Weight { version: version.name, amount: Integer.from_int(weight) })
       }
 
-      before = saved_owners("live")
+      before = owners_in("live")
       ran = run_command(command)
       if wanted.any(weight => weight.amount.sign() > 0) {
         after = allocation.allocate(wanted, before)
-        expect saved_owners("live") == after
+        expect owners_in("live") == after
         expect ran == CommandResult { stdout: report.describe(before, after) }
       } else {
-        expect ran.exit_code == 1 and ran.stdout == "" and saved_owners("live") == before
+        expect ran.exit_code == 1 and ran.stdout == "" and owners_in("live") == before
       }
     }
   })
@@ -183,6 +179,12 @@ type FileName = live | backup | preview
 type Share = Int where 0 <= it <= 2
 data Run { previous: FileName?, out: FileName, canary: Share, stable: Share }
 type Runs = List<Run> where it.size <= 3
+
+fn Run.arguments(self) -> Text {
+  var arguments = "-o {@out.name} canary={@canary} stable={@stable}"
+  if @previous is some(file) { arguments.add(" -p {file.name}") }
+  arguments
+}
 
 // A line such as "7 a -> b" for each bucket that a report names.
 fn named_moves(printed: Str) -> Set<Text> {
@@ -202,19 +204,16 @@ test "whichever files a run is given, no bucket changes owner unreported" (runs:
   with_tool(() => {
     scenarios.write_file("backup", at_25_percent())
     for run in runs {
-      var command = "-o {run.out.name} canary={run.canary} stable={run.stable}"
-      if run.previous is some(file) { command.add(" -p {file.name}") }
-
       files = FileName.all.map(file => read_file(file.name))
-      before = if files[Int(run.out)] is none { List<Text>() } else { saved_owners(run.out.name) }
-      ran = run_command(command)
+      before = if files[Int(run.out)] is none { List<Text>() } else { owners_in(run.out.name) }
+      ran = run_command(run.arguments())
       for file in FileName.all {
         if ran.exit_code != 0 or file != run.out { expect read_file(file.name) == files[Int(file)] }
       }
 
       if before.is_empty() { continue }
       named = named_moves(ran.stdout)
-      for bucket, owner in saved_owners(run.out.name) {
+      for bucket, owner in owners_in(run.out.name) {
         expect owner == before[bucket] or named.has("{bucket} {before[bucket]} -> {owner}")
       }
     }
@@ -250,11 +249,7 @@ test "a refusal is explained, and writes nothing" with scenarios {
       2,
       "the previous assignment is damaged: bucket 1 has no owner",
     )
-    expect_refusal(
-      "-o live a=1",
-      2,
-      "the --out file already exists: name it in --previous too, or remove it to start again",
-    )
+    expect_refusal("-o live a=1", 2, already_exists)
     expect_refusal(
       "-o no/new a=1",
       3,
@@ -431,6 +426,12 @@ test "a damaged history is explained, and writes nothing" with scenarios {
   })
 }
 
+const already_exists =
+  "the --out file already exists: name it in --previous too, or remove it to start again"
+
+const not_previous = "--out doesn't hold the previous assignment: name what is live in --previous, "
+  + "or add --overwrite to replace it anyway"
+
 const loses_steps = "--out has steps that this run would drop or alter: name it in --previous, "
   + "or give --overwrite with --previous to replace it anyway"
 
@@ -438,14 +439,12 @@ test "a run that would drop or alter a step of --out needs --overwrite and --pre
     with scenarios {
   set_time_limit(120s)
   with_tool(() => {
-    there_and_back =
-      tracked_file_of([("1=canary", 500), ("1=stable", 7500), ("1=stable 2=canary 3=stable", 2000)])
     scenarios.write_file("copy", tracked_at_5_percent())
     for (contents, options, result) in [
       (tracked_at_5_percent(), "-p live", at_25_percent()),
       (tracked_at_25_percent(), "-p live", at_25_percent()),
-      (there_and_back, "--track -p live", tracked_at_25_percent()),
-      (there_and_back, "-p copy", tracked_at_25_percent()),
+      (tracked_back_at_5_percent(), "--track -p live", tracked_at_25_percent()),
+      (tracked_back_at_5_percent(), "-p copy", tracked_at_25_percent()),
       (
         tracked_at_25_percent().replace("1=stable 2=", "1=old 2="),
         "-p copy",
@@ -490,11 +489,10 @@ test "a tracked change replaces the previous owners or the new ones, if it keeps
 
 test "a first assignment goes by owners with --track, and by bytes without" with scenarios {
   with_tool(() => {
-    exists = "the --out file already exists: name it in --previous too, or remove it to start again"
     scenarios.write_file("out", laid_out_differently(at_5_percent()))
-    expect_refusal("-o out canary=5 stable=95", 2, exists)
-    expect_refusal("--track --overwrite -o live canary=6 stable=94", 2, exists)
-    expect_refusal("--track -o short canary=5 stable=95", 2, exists)
+    expect_refusal("-o out canary=5 stable=95", 2, already_exists)
+    expect_refusal("--track --overwrite -o live canary=6 stable=94", 2, already_exists)
+    expect_refusal("--track -o short canary=5 stable=95", 2, already_exists)
 
     for file in [at_5_percent(), tracked_at_5_percent()] {
       for contents in [file, laid_out_differently(file)] {
@@ -578,7 +576,7 @@ test "a rollout steps back to the same people, and its log has every step" with 
     expect run_command("--log live.csv") == CommandResult { stdout: reports.join("\n") }
     expect run_command("--log first.csv") == CommandResult { stdout: reports[0] }
     expect read_file("first.csv") == file_of([("v1", 9900), ("v2", 100)])
-    rows = (read_file("live.csv") else panic("the file is missing")).lines().map(row => "{row}")
+    rows = rows_in("live.csv")
     for row in ["0,v1,1=v1", "7500,v2,1=v1 3=v2 4=v1 6=v2", "9999,v2,1=v2 5=v3 6=v2"] {
       expect rows.has(row)
     }
@@ -630,8 +628,7 @@ test "whichever files a run is given, a log only grows, and by that run's report
   with_tool(() => {
     scenarios.write_file("backup", tracked_at_25_percent())
     for run in runs {
-      var command = "-o {run.out.name} canary={run.canary} stable={run.stable}"
-      if run.previous is some(file) { command.add(" -p {file.name}") }
+      var command = run.arguments()
       if track { command.add(" --track") }
 
       before = recorded_steps(run.out.name)
@@ -696,7 +693,7 @@ test "a rollout goes back to a step by its number, and that's its next step" wit
     )
 
     expect run_command("--log live.csv") == CommandResult { stdout: reports.join("\n") }
-    rows = (read_file("live.csv") else panic("the file is missing")).lines().map(row => "{row}")
+    rows = rows_in("live.csv")
     for row in ["7500,v1,1=v1 2=v2 4=v1", "9000,v3,1=v2 3=v3 5=v2 6=v3"] { expect rows.has(row) }
   })
 }
@@ -784,9 +781,7 @@ test "--back-to is refused unless it alone names a step of a tracked file" with 
 test "going back moves no more than the counts require, and warns if that isn't exact"
     with scenarios {
   with_tool(() => {
-    expect run_command("--track -o out a=90 b=10").exit_code == 0
-    expect run_command("-p out -o out a=90 c=10").exit_code == 0
-    expect run_command("-p out -o out a=80 b=10 c=10").exit_code == 0
+    roll_out("out", ["a=90 b=10", "a=90 c=10", "a=80 b=10 c=10"])
 
     warning = "buckets: --back-to restored the counts, but left 2000 of the buckets with another "
       + "owner than at that step, since no more move than the counts require. Going back one step "
@@ -811,7 +806,7 @@ test "going back moves no more than the counts require, and warns if that isn't 
       expect ran.exit_code == 0 and ran.stderr == ""
     }
 
-    expect saved_owners("out")[9000..].all(cells => cells.starts_with("b,"))
+    expect owners_in("out")[9000..].all(owner => owner == "b")
   })
 }
 
@@ -972,12 +967,6 @@ test "going back warns even if its report can't be printed" with scenarios {
   })
 }
 
-fn owners_in(path: Str) -> List<Text> { saved_owners(path).map(cells => "{cells.cut(',').0}") }
-
-fn count_differences(a: [Text], b: [Text]) -> Int {
-  List.filled_by(a.size, bucket => Int(a[bucket] != b[bucket])).sum()
-}
-
 // A save makes two syncs, and by the second the file has been replaced.
 test "whatever fails, a file that's saved with buckets unrestored comes with a warning of how many"
     with scenarios {
@@ -994,7 +983,7 @@ test "whatever fails, a file that's saved with buckets unrestored comes with a w
     if each(false, true) { process.close_output() }
     exit_code = process.wait_for_exit(1m)
     if read_file(out) != before {
-      unrestored = count_differences(owners_in("first"), owners_in(out))
+      unrestored = differences(owners_in("first"), owners_in(out))
       expect process.stderr().contains("left {unrestored} of the buckets")
     } else {
       expect exit_code == 3 and not process.stderr().contains("buckets: --back-to restored")
@@ -1013,7 +1002,7 @@ test "the warning says how to restore every bucket" with scenarios {
 }
 
 type Shares = [Share; 4]
-type Changes = List<Shares> where it.size <= 2
+type Opening = List<Shares> where it.size <= 2
 
 fn weights_for(shares: Shares) -> Text {
   Version.all.map(version => "{version.name}={shares[Int(version)]}").join(" ") + " e=1"
@@ -1021,15 +1010,15 @@ fn weights_for(shares: Shares) -> Text {
 
 // The rollout ends with steps that can't be undone at once, so there's always a warning.
 test "after any rollout, doing as the warning says restores every bucket" (
-  changes: Changes,
+  opening: Opening,
   is_repeated: Bool,
   is_in_place: Bool,
 ) with scenarios {
   set_time_limit(120s)
   with_tool(() => {
-    rollout = changes.map(shares => weights_for(shares)) + ["x=1 y=1", "x=1 z=1", "y=1 z=1"]
+    rollout = opening.map(shares => weights_for(shares)) + ["x=1 y=1", "x=1 z=1", "y=1 z=1"]
     roll_out("copy", rollout.map(wanted => wanted[..]))
-    roll_out("goal", rollout[..changes.size + 1].map(wanted => wanted[..]))
+    roll_out("goal", rollout[..opening.size + 1].map(wanted => wanted[..]))
     goal = recorded_steps("goal").count("Step ")
     out = if is_in_place { "copy" } else { "new" }
 
@@ -1257,12 +1246,7 @@ test "if --out has both other owners and other steps, the message depends on --p
     with scenarios {
   with_tool(() => {
     scenarios.write_file("out", tracked_at_25_percent())
-    expect_refusal(
-      "-p live -o out a=1",
-      2,
-      "--out doesn't hold the previous assignment: name what is live in --previous, "
-        + "or add --overwrite to replace it anyway",
-    )
+    expect_refusal("-p live -o out a=1", 2, not_previous)
     expect_refusal("-o out a=1", 2, loses_steps)
     expect read_file("out") == tracked_at_25_percent()
   })
