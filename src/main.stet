@@ -37,7 +37,7 @@ fn run(options: Options) {
   }
 }
 
-fn main() -> u8 {
+pub fn main() -> u8 {
   // If the last value won, the weight -old=5 would be taken for -o ld=5, and replace --out.
   options = cli.read<Options>("buckets", reject_repeats: true) catch e { return cli.report(e) }
 

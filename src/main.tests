@@ -1,5 +1,3 @@
-// These tests run the real main on a simulated machine. Each command starts with an option, since
-// the simulator would take a leading VERSION=WEIGHT for an environment variable.
 import big { Integer }
 import file_details
 import sim
@@ -9,34 +7,13 @@ import server/scenarios {
 import ./allocation { Weight }
 import ./report
 import ./samples { Version, differences }
-
-// The file that gives each version in turn a run of buckets.
-fn file_of(runs: [(Str, Size)]) -> Text {
-  var text = "bucket,version\n", bucket = 0
-  for (version, count) in runs {
-    for _ in 0..count {
-      text.add("{bucket},{version}\n")
-      bucket += 1
-    }
-  }
-
-  text
+import ./end_to_end/commands {
+  FileName, Runs, Share, already_exists, expect_refusal, expect_step, loses_steps, not_previous,
+  recorded_steps, roll_out, with_back_to, with_tool,
 }
-
-fn at_5_percent() -> Text { file_of([("canary", 500), ("stable", 9500)]) }
-
-fn at_25_percent() -> Text {
-  file_of([("canary", 500), ("stable", 7500), ("canary", 2000)])
-}
-
-fn at_50_percent() -> Text {
-  file_of([("canary", 500), ("stable", 5000), ("canary", 4500)])
-}
-
-fn with_tool(scene: fn()) {
-  live = at_5_percent()
-  files: [(Str, [u8])] = [("live", live), ("short", "bucket,version\n0,a\n"), ("empty", "")]
-  scenarios.run(main, autostart: false, files: files, scene)
+import ./end_to_end/files {
+  at_25_percent, at_50_percent, at_5_percent, file_of, owners_in, rows_in, tracked_at_25_percent,
+  tracked_at_5_percent, tracked_back_at_5_percent, tracked_file_of,
 }
 
 test "a first assignment can go to a new file, an empty one or an identical one" with scenarios {
@@ -137,17 +114,6 @@ test "anything else in --out is only replaced with --overwrite and --previous" w
 type Weights = [u32?; 4]
 type Changes = List<Weights> where it.size <= 3
 
-// The lines after the header.
-fn rows_in(path: Str) -> List<Text> {
-  text = read_file(path) else panic("the file is missing")
-  text.lines()[1..].map(row => "{row}")
-}
-
-// The file may be plain or tracked, but has no name that needs quotes.
-fn owners_in(path: Str) -> List<Text> {
-  rows_in(path).map(row => "{row.split(',').get(1) else panic("a row has a version")}")
-}
-
 test "each step of a rollout saves and prints what its weights call for" (changes: Changes)
     with scenarios {
   set_time_limit(120s)
@@ -172,18 +138,6 @@ test "each step of a rollout saves and prints what its weights call for" (change
       }
     }
   })
-}
-
-// There are few files and weights, so that runs often meet each other's results.
-type FileName = live | backup | preview
-type Share = Int where 0 <= it <= 2
-data Run { previous: FileName?, out: FileName, canary: Share, stable: Share }
-type Runs = List<Run> where it.size <= 3
-
-fn Run.arguments(self) -> Text {
-  var arguments = "-o {@out.name} canary={@canary} stable={@stable}"
-  if @previous is some(file) { arguments.add(" -p {file.name}") }
-  arguments
 }
 
 // A line such as "7 a -> b" for each bucket that a report names.
@@ -218,11 +172,6 @@ test "whichever files a run is given, no bucket changes owner unreported" (runs:
       }
     }
   })
-}
-
-fn expect_refusal(arguments: Str, exit_code: u8, message: Str) {
-  expect run_command(arguments) == CommandResult { exit_code, stderr: "buckets: {message}\n" }
-  expect read_file("live") == at_5_percent() and read_file("new") is none
 }
 
 test "a refusal is explained, and writes nothing" with scenarios {
@@ -379,19 +328,6 @@ test "of two changes from one copy, one is refused however they overlap" with sc
   })
 }
 
-// The tracked file that gives each history in turn to a run of buckets.
-fn tracked_file_of(runs: [(Str, Size)]) -> Text {
-  cells = runs.map(((history, _)) => "{history.cut_last('=').1 else ""},{history}")
-  file_of(List.filled_by(runs.size, at => (cells[at][..], runs[at].1)))
-    .replace("bucket,version", "bucket,version,history")
-}
-
-fn tracked_at_5_percent() -> Text { tracked_file_of([("1=canary", 500), ("1=stable", 9500)]) }
-
-fn tracked_at_25_percent() -> Text {
-  tracked_file_of([("1=canary", 500), ("1=stable", 7500), ("1=stable 2=canary", 2000)])
-}
-
 test "tracking starts from a first assignment or a plain file, and then carries on" with scenarios {
   with_tool(() => {
     expect run_command("--track -o new stable=95 canary=5").exit_code == 0
@@ -425,15 +361,6 @@ test "a damaged history is explained, and writes nothing" with scenarios {
     }
   })
 }
-
-const already_exists =
-  "the --out file already exists: name it in --previous too, or remove it to start again"
-
-const not_previous = "--out doesn't hold the previous assignment: name what is live in --previous, "
-  + "or add --overwrite to replace it anyway"
-
-const loses_steps = "--out has steps that this run would drop or alter: name it in --previous, "
-  + "or give --overwrite with --previous to replace it anyway"
 
 test "a run that would drop or alter a step of --out needs --overwrite and --previous"
     with scenarios {
@@ -526,12 +453,6 @@ test "tracked runs at once lose no step" with scenarios {
   })
 }
 
-// Runs the next step, and adds its report to the log that's expected.
-fn expect_step(edit reports: List<Text>, arguments: Str, printed: Str) {
-  expect run_command(arguments) == CommandResult { stdout: printed }
-  reports.push("Step {reports.size + 1}\n{printed}")
-}
-
 test "a rollout steps back to the same people, and its log has every step" with scenarios {
   with_tool(() => {
     var reports = List<Text>()
@@ -614,12 +535,6 @@ test "a log that can't be printed isn't taken for a whole one" with scenarios {
   })
 }
 
-// The log of a file, which is empty if the file is plain or missing.
-fn recorded_steps(path: Str) -> Text {
-  is_tracked = read_file(path) is some(text) and text.starts_with("bucket,version,history")
-  if is_tracked { run_command("--log {path}").stdout } else { "" }
-}
-
 test "whichever files a run is given, a log only grows, and by that run's report" (
   runs: Runs,
   track: Bool,
@@ -643,8 +558,6 @@ test "whichever files a run is given, a log only grows, and by that run's report
     }
   })
 }
-
-const with_back_to = "--back-to can't be given with a weight or --log (see --help)"
 
 test "a rollout goes back to a step by its number, and that's its next step" with scenarios {
   with_tool(() => {
@@ -810,10 +723,6 @@ test "going back moves no more than the counts require, and warns if that isn't 
   })
 }
 
-fn tracked_back_at_5_percent() -> Text {
-  tracked_file_of([("1=canary", 500), ("1=stable", 7500), ("1=stable 2=canary 3=stable", 2000)])
-}
-
 test "going back checks --out like any other change" with scenarios {
   set_time_limit(120s)
   with_tool(() => {
@@ -944,14 +853,6 @@ test "--out is refused just if it would be accepted as a weight, and isn't plain
       expect read_file(file) == at_5_percent()
     }
   })
-}
-
-// Tracks `file` through each of these weights in turn.
-fn roll_out(file: Str, rollout: [Str]) {
-  for at, wanted in rollout {
-    options = if at == 0 { "--track" } else { "-p {file}" }
-    expect run_command("{options} -o {file} {wanted}").exit_code == 0
-  }
 }
 
 // Going back to step 1 from here leaves 2,000 buckets unrestored.
