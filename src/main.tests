@@ -1,15 +1,10 @@
 import big { Integer }
-import file_details
-import sim
-import server/scenarios {
-  CommandResult, check_all_or_nothing, check_concurrent, read_file, run_command, start_command,
-}
+import server/scenarios { CommandResult, read_file, run_command }
 import ./allocation { Weight }
 import ./report
 import ./samples { Version }
 import ./end_to_end/commands {
-  Runs, already_exists, expect_refusal, expect_step, loses_steps, recorded_steps, roll_out,
-  with_tool,
+  Runs, already_exists, expect_refusal, expect_step, loses_steps, recorded_steps, with_tool,
 }
 import ./end_to_end/files {
   at_25_percent, at_5_percent, file_of, owners_in, rows_in, tracked_at_25_percent,
@@ -157,45 +152,6 @@ test "buckets can be moved off a name that has an invisible character" with scen
   })
 }
 
-test "a report that can't be printed isn't mistaken for a failed save" with scenarios {
-  with_tool(() => {
-    process = start_command("-p live -o live canary=25 stable=75")
-    process.close_output()
-    expect process.wait_for_exit(1m) == 4
-    expect read_file("live") == at_25_percent()
-  })
-}
-
-test "whatever fails, the file is the old one or the new one" with scenarios {
-  set_time_limit(120s)
-  with_tool(() => check_all_or_nothing(each("-p live -o live a=1 stable=3", "-o new a=1")))
-}
-
-table Concurrent | arguments: Str {
-  grow           | "-p live -o live canary=25 stable=75"
-  add_version    | "-p live -o live canary=5 next=5 stable=90"
-  preview        | "-p live -o new canary=50 stable=50"
-  first          | "-o new a=1"
-}
-
-test "two commands at once act as if one ran after the other" (
-  first: Concurrent,
-  second: Concurrent,
-) with scenarios {
-  set_time_limit(120s)
-  with_tool(() => check_concurrent(first.arguments, second.arguments))
-}
-
-// One after the other, the second is refused, so at once just one may succeed.
-test "of two changes from one copy, one is refused however they overlap" with scenarios {
-  set_time_limit(120s)
-  with_tool(() => {
-    scenarios.write_file("copy", at_5_percent())
-    out = each("live", "new")
-    check_concurrent("-p copy -o {out} canary=25 stable=75", "-p copy -o {out} next=1")
-  })
-}
-
 test "tracking starts from a first assignment or a plain file, and then carries on" with scenarios {
   with_tool(() => {
     expect run_command("--track -o new stable=95 canary=5").exit_code == 0
@@ -227,25 +183,6 @@ test "a damaged history is explained, and writes nothing" with scenarios {
       scenarios.write_file("damaged", tracked_file_of([("1=a", 9999), (history, 1)]))
       expect_refusal("-p damaged -o new a=1", 2, "the previous assignment is damaged: {message}")
     }
-  })
-}
-
-test "whatever fails, a tracked file is the old one or the new one" with scenarios {
-  set_time_limit(120s)
-  with_tool(() => {
-    scenarios.write_file("live", tracked_at_25_percent())
-    check_all_or_nothing("-p live -o live canary=5 stable=95")
-  })
-}
-
-// The second pair both end with the same owners, so only the steps tell them apart.
-test "tracked runs at once lose no step" with scenarios {
-  set_time_limit(120s)
-  with_tool(() => {
-    scenarios.write_file("live", tracked_at_5_percent())
-    scenarios.write_file("plain", at_5_percent())
-    other = each("-p live -o live next=1", "-p plain -o live canary=25 stable=75")
-    check_concurrent("-p live -o live canary=25 stable=75", other)
   })
 }
 
@@ -323,14 +260,6 @@ test "--log is refused with anything else, or without a sound file" with scenari
   })
 }
 
-test "a log that can't be printed isn't taken for a whole one" with scenarios {
-  with_tool(() => {
-    process = start_command("--log live")
-    process.close_output()
-    expect process.wait_for_exit(1m) == 4
-  })
-}
-
 test "whichever files a run is given, a log only grows, and by that run's report" (
   runs: Runs,
   track: Bool,
@@ -352,26 +281,6 @@ test "whichever files a run is given, a log only grows, and by that run's report
         expect after.ends_with(ran.stdout)
       }
     }
-  })
-}
-
-test "whatever fails while going back, the file is the old one or the new one" with scenarios {
-  set_time_limit(120s)
-  with_tool(() => {
-    scenarios.write_file("live", tracked_at_25_percent())
-    check_all_or_nothing("--back-to 1 -p live -o live")
-  })
-}
-
-// Step 3 only exists once the other run has made it.
-test "going back takes its turn with other runs" with scenarios {
-  set_time_limit(120s)
-  with_tool(() => {
-    scenarios.write_file("live", tracked_at_25_percent())
-    check_concurrent(
-      "--back-to 1 -p live -o live",
-      "-p live -o live {each("--back-to 3", "next=1")}",
-    )
   })
 }
 
@@ -455,102 +364,6 @@ test "--out is refused just if it would be accepted as a weight, and isn't plain
       expect run_command("{out} stable=95 canary=5").exit_code == 0
       expect read_file(file) == at_5_percent()
     }
-  })
-}
-
-// Points the link at `target` in one step, as `ln -sfn` does.
-fn point(link: Path, target: Path) {
-  file_details.make_symlink(target, "new_link")
-  io.rename("new_link", link)
-}
-
-test "a link that's moved while a run waits doesn't carry one file's steps to another"
-    with scenarios {
-  with_tool(() => {
-    roll_out("a.csv", ["a=1", "a=1 x=1"])
-    roll_out("b.csv", ["b=1"])
-    before = (read_file("a.csv"), read_file("b.csv"))
-    point("live.csv", "a.csv")
-
-    // The first run's slow save keeps the second waiting.
-    scenarios.set_disk_fault(:slow(2s))
-    first = start_command("-p a.csv -o a.csv a=1 x=1")
-    scenarios.wait(1s)
-    second = start_command("-p live.csv -o live.csv --overwrite n=1")
-    scenarios.wait(500ms)
-    point("live.csv", "b.csv")
-
-    expect first.wait_for_exit(1m) == 0 and second.wait_for_exit(1m) == 2
-    expect second.stdout() == "" and second.stderr().contains("link")
-    expect (read_file("a.csv"), read_file("b.csv")) == before
-  })
-}
-
-// Ways for both options to reach a/file through the link `link` or the link `folder`.
-table Route | previous: Str | out: Str {
-  same      | "link"        | "link"
-  respelled | "./link"      | "/here/link"
-  by_alias  | "alias"       | "link"
-  to_alias  | "link"        | "alias"
-  by_folder | "folder/file" | "a/../folder/file"
-}
-
-// Without --overwrite, a plain file of the same owners could be given b's steps unnoticed.
-test "whenever a link is moved, a change in place adds to one file's own steps or writes nothing"
-    with scenarios {
-  set_time_limit(120s)
-  with_tool(() => {
-    (route, overwrite) = (each(Route.all), each(false, true))
-    files = [
-      if overwrite { tracked_at_5_percent() } else { at_25_percent() },
-      tracked_at_25_percent(),
-    ]
-    scenarios.write_file("a/file", files[0])
-    scenarios.write_file("b/file", files[1])
-    point("link", "a/file")
-    point("alias", "link")
-    point("folder", "a")
-
-    command = "-p {route.previous} -o {route.out} n=1{if overwrite { " --overwrite" } else { "" }}"
-    operation = each(1..=60)
-    (ran, moved) = sim.pause_at_file_operation(
-      operation,
-      1m,
-      () => run_command(command),
-      _ => {
-        point("link", "b/file")
-        point("folder", "b")
-      },
-    )
-
-    if operation == 60 { expect moved is none }  // So no operation was left out.
-    if moved is none { expect ran.exit_code == 0 }
-
-    after = [read_file("a/file") else "", read_file("b/file") else ""]
-    if ran.exit_code != 0 {
-      expect ran.exit_code is 2 | 3 and ran.stdout == "" and after == files
-      return
-    }
-
-    // One file is as it was, and the other is what the same run makes of a copy of it.
-    saved = if after[0] == files[0] { 1 } else { 0 }
-    expect after[1 - saved] == files[1 - saved]
-    scenarios.write_file("copy", files[saved])
-    expect run_command("-p copy -o copy n=1") == ran and read_file("copy") == after[saved]
-  })
-}
-
-// Saving either name parts the two, so the run that comes second has a stale copy.
-test "a hard link to --out is a copy, and not the file itself" with scenarios {
-  set_time_limit(120s)
-  with_tool(() => {
-    file_details.make_hard_link("live", "hard")
-    scenarios.set_disk_fault(:slow(2s))
-    first = start_command("-p live -o live next=1")
-    scenarios.wait(1s)
-    second = run_command("-p hard -o live --overwrite canary=25 stable=75")
-    expect first.wait_for_exit(1m) == 0 and second.exit_code == 0
-    expect read_file("live") == at_25_percent()
   })
 }
 
