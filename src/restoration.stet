@@ -61,8 +61,7 @@ pub fn restore(previous: [Text], target: [Text], stays: [Stay]) -> List<Text> {
   best = matching.find(previous, target, returnable, version => surplus(held, counts, version))
   if is_best(previous, target, usual, returnable, best.group) { return usual }
 
-  // The chosen stays come up again in `stays`, which is harmless, as `placement.give_back`
-  // explains.
+  // The chosen stays come up again in `stays`, and do nothing the second time.
   chosen =
     stays.filter(stay => best.buckets.has(stay.bucket) and stay.version == target[stay.bucket])
   owners = restore_in_order(previous, target, counts, chosen + stays)

@@ -6,12 +6,15 @@ import server/scenarios { CommandResult, read_file, run_command }
 import ../main
 import ./files { at_5_percent }
 
+// The machine starts with three files: live is plain and at 5%, short is damaged, and empty is
+// empty.
 pub fn with_tool(scene: fn()) {
   live = at_5_percent()
   files: [(Str, [u8])] = [("live", live), ("short", "bucket,version\n0,a\n"), ("empty", "")]
   scenarios.run(main.main, autostart: false, files: files, scene)
 }
 
+// It also expects that live is as it started, and that no file named new was made.
 pub fn expect_refusal(arguments: Str, exit_code: u8, message: Str) {
   expect run_command(arguments) == CommandResult { exit_code, stderr: "buckets: {message}\n" }
   expect read_file("live") == at_5_percent() and read_file("new") is none
@@ -26,8 +29,6 @@ pub const not_previous =
 
 pub const loses_steps = "--out has steps that this run would drop or alter: name it in --previous, "
   + "or give --overwrite with --previous to replace it anyway"
-
-pub const with_back_to = "--back-to can't be given with a weight or --log (see --help)"
 
 // Tracks `file` through each of these weights in turn.
 pub fn roll_out(file: Str, rollout: [Str]) {

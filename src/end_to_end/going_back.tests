@@ -1,8 +1,10 @@
 // Going back to a step by --back-to.
 
 import server/scenarios { CommandResult, read_file, run_command }
-import ./commands { expect_refusal, expect_step, with_back_to, with_tool }
+import ./commands { expect_refusal, expect_step, with_tool }
 import ./files { rows_in, tracked_at_25_percent }
+
+const with_back_to = "--back-to can't be given with a weight or --log (see --help)"
 
 test "a rollout goes back to a step by its number, and that's its next step" with scenarios {
   with_tool(() => {
