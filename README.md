@@ -1,37 +1,113 @@
 # buckets
 
-Divides 10,000 traffic buckets among software versions by weight, and moves as few as possible when
-the weights change.
+`buckets` is a command for release engineers who roll out new software a little at a time. Live
+traffic is split into 10,000 **buckets**. Each user always falls in the same bucket, and each bucket
+is served by one software version, which is its **owner**.
 
-## Running it
-Build it with `stet release -o out/buckets`, and put out/ on your PATH.
+You give each version a **weight**, which says how large its share of the traffic should be. Only the
+ratios matter, so `stable=95 canary=5` and `stable=19 canary=1` both give the canary 5%. The command
+saves an **assignment**, which is a CSV file with the owner of every bucket, and reports which buckets
+moved. When the weights change, it moves as few as it can, since each move switches real people to
+different software.
 
-    buckets [--track] [--previous FILE [--overwrite]] --out FILE VERSION=WEIGHT...
-    buckets --back-to STEP --previous FILE [--overwrite] --out FILE
-    buckets --log FILE
+## A rollout, from start to finish
+Build the program with `stet release -o out/buckets`, and put out/ on your PATH. Then run these
+commands in an empty folder.
 
-`--previous`, `--out`, `--back-to` and `--log` can each be given only once. A weight that starts with
-a dash goes after `--`. An `--out` that would be accepted as a weight is refused, in case the file was
-left out, unless it begins with `./`, `../` or `/`. So for a file named `step=2`, write `-o ./step=2`.
+**Start** with 5% of the traffic on the canary. `--out` names the file to save, and `--track` makes
+that file remember each change as a numbered **step**.
 
-Start a rollout, and then widen it:
-
-    $ buckets --out live.csv stable=95 canary=5
+    $ buckets --track --out live.csv stable=95 canary=5
     version  buckets
     canary       500
     stable      9500
 
     This is a first assignment, so nothing moved.
 
-    $ buckets --previous live.csv --out live.csv stable=75 canary=25 probe=0.0001
+**Widen** the canary to 25%. `--previous` names the assignment to start from. Here that's the same
+file as `--out`, so the change is made in place.
+
+    $ buckets --previous live.csv --out live.csv stable=75 canary=25
     version  before  after
     canary      500   2500
-    probe         0      1
-    stable     9500   7499
+    stable     9500   7500
 
-    2001 of 10000 buckets moved.
-    7999-9998 stable -> canary
-    9999 stable -> probe
+    2000 of 10000 buckets moved.
+    8000-9999 stable -> canary
+
+**Read the log** to see every step so far.
+
+    $ buckets --log live.csv
+    Step 1
+    version  buckets
+    canary       500
+    stable      9500
+
+    This is a first assignment, so nothing moved.
+
+    Step 2
+    version  before  after
+    canary      500   2500
+    stable     9500   7500
+
+    2000 of 10000 buckets moved.
+    8000-9999 stable -> canary
+
+**Go back** if the canary misbehaves. Give the number of the last good step in place of the weights.
+
+    $ buckets --back-to 1 --previous live.csv --out live.csv
+    version  before  after
+    canary     2500    500
+    stable     7500   9500
+
+    2000 of 10000 buckets moved.
+    8000-9999 canary -> stable
+
+## How far you can rely on it
+It's proved that every bucket has one owner, that each version gets the right number of buckets, that
+no more move than those numbers require, and that the report names exactly the ones that moved.
+Reading the options, reading and saving files, and printing are only tested. The full lists are under
+[What's proved](#whats-proved) and [What's only tested](#whats-only-tested).
+
+The sections before those have the fine points, and NOTES.md has the rarer ones.
+
+## The command line
+The command has three forms:
+
+    buckets [--track] [--previous FILE [--overwrite]] --out FILE VERSION=WEIGHT...
+    buckets --back-to STEP --previous FILE [--overwrite] --out FILE
+    buckets --log FILE
+
+`--previous`, `--out`, `--back-to` and `--log` can each be given only once. `-p` is short for
+`--previous`, and `-o` for `--out`. Put a weight that starts with a dash after `--`, so that it can't
+be read as an option.
+
+An `--out` that would be accepted as a weight is refused, in case the file was left out, unless it
+begins with `./`, `../` or `/`. So for a file named `step=2`, write `-o ./step=2`.
+
+| Exit code | Meaning |
+|-|-|
+| 1 | The request is impossible: a version is listed twice, no weight is positive, or more than 10,000 are. |
+| 2 | An argument, the previous file or the `--log` file is wrong, `--out` holds something that this run may not replace, or a link was moved during a change in place. |
+| 3 | The file may not have been saved. |
+| 4 | The file was saved, but the report couldn't be printed. Or the log couldn't be. |
+
+## How the buckets are divided
+- **A weight** is an exact decimal of any size, with no sign, exponent or percent sign. Its version's
+  name has no spaces, control characters or `=`. A version that you leave out gets nothing, as if its
+  weight were 0.
+- **The counts** follow the largest remainder method. Each version gets the whole part of its share,
+  and the leftover buckets go to the biggest fractions.
+- **Ties** favor the name that comes first in byte order.
+- **The minimum** for a positive weight is one bucket, however tiny its share. That's covered by
+  whichever version is furthest above its exact share and has more than one, and this repeats for
+  each bucket that's needed. So with weights of 99,998, 1 and 1, the first gets 9,998 and not 9,999.
+- **A version that shrinks** gives up its highest buckets, after any returns in a tracked file. They
+  go to the versions that grow, in order of name.
+
+## Saving the file
+A plain file, which is one that isn't tracked, has the header `bucket,version` and a row for each
+bucket from 0 to 9999.
 
 To look at a change before it goes live, give `--out` another file. To be able to undo a change
 exactly, keep a copy of the file, or track it.
@@ -51,22 +127,6 @@ A change in place works from the very file that it saves. If a link is pointed e
 run, so that it would read one file and save another, it exits with 2 and writes nothing, even with
 `--overwrite`. Give both options the same path to be sure of that. Two different paths through one
 link are compared at the start and again in the run's turn, which a link that keeps moving can elude.
-
-- **Weights** are exact decimals of any size, and only their ratios matter. A version that you leave
-  out gets nothing, as if its weight were 0.
-- **The file** is CSV: the header `bucket,version`, and a row for each bucket from 0 to 9999.
-- **Ties** favor the name that comes first in byte order.
-- **The minimum** of one bucket is covered by whichever version is furthest above its exact share
-  and has more than one. That repeats for each bucket that's needed.
-- **A version that shrinks** gives up its highest buckets, after any returns in a tracked file. They
-  go to the versions that grow, in order of name.
-
-| Exit code | Meaning |
-|-|-|
-| 1 | The request is impossible: a version is listed twice, no weight is positive, or more than 10,000 are. |
-| 2 | An argument, the previous file or the `--log` file is wrong, `--out` holds something that this run may not replace, or a link was moved during a change in place. |
-| 3 | The file may not have been saved. |
-| 4 | The file was saved, but the report couldn't be printed. Or the log couldn't be. |
 
 ## Tracking
 Add `--track` once, and the file remembers each bucket's owners. If `--previous` is tracked, so is the
@@ -98,13 +158,10 @@ step that `--out` records, as saving a plain file over a tracked one would. With
 file has just step 1. It takes no weight or other option.
 
 ## Going back to a step
-Find the last good step in the log, and give its number in place of the weights:
-
-    buckets --back-to 1 --previous live.csv --out live.csv
-
-Each version gets the buckets that it had after that step, with the one exception below. Otherwise
-it's a run like any other, with the usual report and the same check on `--out`. The result is tracked
-and keeps all its steps. If buckets move, that's the next step, so going back to the last adds nothing.
+With `--back-to`, each version gets the buckets that it had after that step, with the one exception
+below. Otherwise it's a run like any other, with the usual report and the same check on `--out`. The
+result is tracked and keeps all its steps. If buckets move, that's the next step, so going back to the
+last adds nothing.
 
 STEP is plain digits, from 1 to the last step of `--previous`, which has to be tracked already. Any
 other STEP, or a weight or `--log` beside it, exits with 2 and writes nothing.
@@ -119,23 +176,73 @@ moves.
 
 **After a warning,** go back one step at a time to get every bucket back. That works for any steps
 that this program made. Start where the warning says, which is one less than the saved file's last
-step. Say that live.csv has had `a=1 b=1`, `a=1 c=1` and `b=1 c=1`. Then `--back-to 1` is saved as
-step 4, and its warning says to start with `--back-to 3`:
+step. For example, the last of these commands is saved as step 4, and leaves buckets unrestored:
 
-    buckets --back-to 3 --previous live.csv --out live.csv
-    buckets --back-to 2 --previous live.csv --out live.csv
-    buckets --back-to 1 --previous live.csv --out live.csv
+    buckets --track --out app.csv a=1 b=1
+    buckets --previous app.csv --out app.csv a=1 c=1
+    buckets --previous app.csv --out app.csv b=1 c=1
+    buckets --back-to 1 --previous app.csv --out app.csv
+
+Its warning says to start with `--back-to 3`:
+
+    buckets --back-to 3 --previous app.csv --out app.csv
+    buckets --back-to 2 --previous app.csv --out app.csv
+    buckets --back-to 1 --previous app.csv --out app.csv
 
 Traffic passes through each of those steps, so for a while c is live again. To skip the steps between,
 take them on a copy, and save only the last to the live file:
 
-    cp live.csv copy.csv
+    cp app.csv copy.csv
     buckets --back-to 3 --previous copy.csv --out copy.csv
     buckets --back-to 2 --previous copy.csv --out copy.csv
-    buckets --back-to 1 --previous copy.csv --out live.csv --overwrite
+    buckets --back-to 1 --previous copy.csv --out app.csv --overwrite
 
-`--overwrite` loses any change made to live.csv since the copy, so make none meanwhile. The last
+`--overwrite` loses any change made to app.csv since the copy, so make none meanwhile. The last
 report counts from the copy, and the log has the steps between, though live traffic never saw them.
+
+## Limits
+- A tracked file only grows. After 365 releases of five steps, named by commit hash, it's 158 MB, and
+  going back takes 3 to 4 seconds and 1.4 GB of memory. The next section shows how to start afresh.
+- `--log` takes time for each step, however little moved. It takes several seconds for 8,760 steps.
+- A save puts a new file in the old one's place, so a hard link to `--out` keeps the old assignment.
+- Runs that save the same file take turns. One that's suspended in its turn, as by Ctrl-Z, holds up
+  the others until it goes on or ends.
+- Exit code 3 can follow a save, and then there's no report. Look at the file, or at its log if it's
+  tracked, to learn whether the change was made.
+- A weight is refused if its name has an invisible character, but a blank Braille character (U+2800)
+  doesn't count as one. So `stable` with that after it is a new version, and takes stable's buckets.
+
+## Starting a fresh history
+No option drops old steps, but you can track a plain copy of the file, and no bucket has to move.
+These commands go on from the rollout at the top. Make no other change to live.csv until you've
+finished, or it will be lost.
+
+Keep the old steps in an archive, and make a copy that has no history column:
+
+    $ cp live.csv archive.csv
+    $ sed '1s/,history//; s/,[^,]*=.*//' archive.csv > plain.csv
+
+Track that copy, with each version's present number of buckets as its weight. Those numbers are in the
+last report. Check that nothing moves:
+
+    $ buckets --track --previous plain.csv --out fresh.csv canary=500 stable=9500
+    version  before  after
+    canary      500    500
+    stable     9500   9500
+
+    0 of 10000 buckets moved.
+
+Then save that one step to the live file:
+
+    $ buckets --back-to 1 --previous fresh.csv --out live.csv --overwrite
+    version  before  after
+    canary      500    500
+    stable     9500   9500
+
+    0 of 10000 buckets moved.
+
+live.csv now has the same owners, as its step 1. It can't go back to the archived steps, and its
+buckets no longer return to the owners that they had in them.
 
 ## What's proved
 These hold for any input, unless the program panics or runs out of memory. They rely on the claims
@@ -221,6 +328,7 @@ the run read it.
 Parsing, allocating and making the file's text, the report and the log never loop forever.
 
 ## What's only tested
+Tests cover these, but no proof does:
 - Which characters make a name valid, in a weight or in a file. The proofs call the same functions as
   the code does.
 - Where going back can't restore every bucket, which of the best answers it takes, and the warning.

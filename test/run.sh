@@ -1,5 +1,5 @@
 #!/bin/sh
-# Takes the built program through README.md's rollout, and checks its files and reports with awk.
+# Takes the built program through a plain rollout, and checks its files and reports with awk.
 set -eu
 
 counts() { awk -F, 'NR > 1 { n[$2]++ } END { for (v in n) print v, n[v] }' "$1" | sort | xargs; }
