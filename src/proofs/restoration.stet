@@ -16,6 +16,8 @@ proof fn fewest_moves_are_one_way(before: [Text], after: [Text], other: List<Tex
 
   // `other` is one of the ways that `after` has to match.
   prove is_permutation(other, after)
+
+  // So `after` makes no more moves than it does.
   prove moves(before, after) <= moves(before, other)
 
   // The first pair shows that each move is into a version that grows, and the second that it's from
